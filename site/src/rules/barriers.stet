@@ -1,0 +1,46 @@
+// The defects that a form can have, and how they're planted in it.
+import random
+import ./parts { Part, Widget }
+
+pub type Defect = missing_label | silent_error | focus_trap | vague_link | fake_heading
+
+// A trap holds a whole widget, and is planted on that widget's first part.
+pub data Barrier { part: Part, defect: Defect }
+
+pub type Level = warm_up | first_audit | full_audit
+
+// A level and a number always give the same form, so that a team can compare notes.
+pub type FormNumber = Int where 1 <= it <= 9999, "Use a number from 1 to 9999."
+
+pub fn Level.defects(self) -> List<Defect> {
+  match self {
+    :warm_up => []
+    :first_audit => [:silent_error, :missing_label, :focus_trap]
+    :full_audit => [
+      :silent_error, :missing_label, :missing_label, :focus_trap, :vague_link, :fake_heading,
+    ]
+  }
+}
+
+pub fn Defect.suits(self, part: Part) -> Bool {
+  match self {
+    :missing_label => part.is_question()
+    // The papers give these three in a format that the form refuses, so a tester meets the error.
+    :silent_error => part is :staff_number | :date | :amount
+    :focus_trap => part.widget is some(widget) and widget.first == part
+    :vague_link => part.role == :link
+    :fake_heading => part.role == :heading(2)
+  }
+}
+
+pub fn plant(level: Level, number: FormNumber) -> List<Barrier> {
+  var rng = random.stream(number, Int(level))
+  var planted = List<Barrier>()
+  for defect in level.defects() {
+    free = Part.all.filter(part => defect.suits(part) and planted.all(other => other.part != part))
+    part = rng.choice(free) else panic("the form has no room for another {defect.name}")
+    planted.push(Barrier { part, defect })
+  }
+
+  planted.sorted_by(barrier => Int(barrier.part))
+}
