@@ -1,0 +1,58 @@
+// What the form tells a screen reader about each part, as a browser's accessibility tree would.
+// This is the only way from the form to an announcement.
+import ./barriers { Barrier, Defect }
+import ./form { Form }
+import ./parts { Part }
+import ./speech { Node, Role, State, announce }
+
+const vague_link_text = "Click here"
+
+pub fn expose(form: Form, planted: [Barrier], part: Part) -> Node {
+  claim if planted.has(Barrier { part, defect: :missing_label }) { result.name == "" }
+  claim if planted.has(Barrier { part, defect: :silent_error }) { result.state.error is none }
+  claim if planted.has(Barrier { part, defect: :fake_heading }) { result.role == :text }
+
+  // A part that has no barrier hides nothing.
+  claim if every barrier in planted { barrier.part != part } {
+    result.name == part.label
+      and result.role == part.role
+      and result.state.error == form.visible_error(part)
+  }
+
+  Node {
+    name: name_of(planted, part),
+    role: role_of(planted, part),
+    state: State {
+      value: if part.role == :checkbox { "" } else { form.answer(part) },
+      is_on: form.is_on(part),
+      is_required: part.is_question(),
+      error: if has_defect(planted, part, :silent_error) { none } else { form.visible_error(part) },
+    },
+  }
+}
+
+pub fn role_of(planted: [Barrier], part: Part) -> Role {
+  if has_defect(planted, part, :fake_heading) { :text } else { part.role }
+}
+
+fn name_of(planted: [Barrier], part: Part) -> Text {
+  if has_defect(planted, part, :missing_label) { "" } else { visible_label(planted, part) }
+}
+
+// A vague link is just as vague on the screen.
+pub fn visible_label(planted: [Barrier], part: Part) -> Text {
+  if has_defect(planted, part, :vague_link) { vague_link_text } else { part.label }
+}
+
+fn has_defect(planted: [Barrier], part: Part, defect: Defect) -> Bool {
+  planted.has(Barrier { part, defect })
+}
+
+// Nothing elsewhere on the form changes what's said of a part, and nor does its own red message
+// when that's silent.
+pub proof fn nothing_else_is_heard(a: Form, b: Form, planted: [Barrier], part: Part) {
+  require a.answer(part) == b.answer(part) and a.is_on(part) == b.is_on(part)
+  require a.visible_error(part) == b.visible_error(part)
+    or planted.has(Barrier { part, defect: :silent_error })
+  claim announce(expose(a, planted, part)) == announce(expose(b, planted, part))
+}
