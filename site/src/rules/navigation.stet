@@ -1,0 +1,60 @@
+// Where the reader's cursor goes. Every move wraps around the form, so it always ends on a part,
+// and the reader never has to say anything but what that part is.
+import ./barriers { Barrier }
+import ./exposure { role_of }
+import ./form { Form }
+import ./parts { Part, Widget }
+
+pub type Stride = line | tab_stop | heading | field | link
+pub type Direction = forward | backward
+
+// Returns the widget that the part is in, if that's a trap.
+pub fn trap_around(planted: [Barrier], part: Part) -> Widget? {
+  widget = try part.widget
+  if planted.has(Barrier { part: widget.first, defect: :focus_trap }) { widget } else { none }
+}
+
+// With nowhere to go, the cursor stays where it is.
+pub fn destination(
+  form: Form,
+  planted: [Barrier],
+  from: Part,
+  stride: Stride,
+  direction: Direction,
+) -> Part {
+  claim result == from or (form.shows(result) and stops_at(stride, planted, result))
+  claim if trap_around(planted, from) is some(widget) { result.widget == widget }
+
+  trap = trap_around(planted, from)
+  for distance in 1..Part.all.size {
+    offset = if direction == :forward { distance } else { -distance }
+    part = Part.all[(Int(from) + offset).floor_mod(Part.all.size)]
+    is_in_reach = trap is none or part.widget == trap
+    if is_in_reach and form.shows(part) and stops_at(stride, planted, part) { return part }
+  }
+
+  from
+}
+
+// Where a tester who asks for a lift is put down: on the next part that's in no widget. It doesn't
+// look at the barriers, so asking can't reveal one.
+pub fn landing_after(from: Part) -> Part {
+  claim result.widget is none and result != :confirmation
+
+  for part in Part.all {
+    if Int(part) > Int(from) and part.widget is none and part != :confirmation { return part }
+  }
+
+  :title
+}
+
+fn stops_at(stride: Stride, planted: [Barrier], part: Part) -> Bool {
+  role = role_of(planted, part)
+  match stride {
+    :line => true
+    :tab_stop => part.is_control() or role == :link
+    :heading => role is :heading(_)
+    :field => part.is_control()
+    :link => role == :link
+  }
+}
