@@ -1,0 +1,111 @@
+// One run through a form: where the tester has been, what they heard and what they reported.
+import ./barriers { Barrier, Defect }
+import ./exposure { expose }
+import ./findings { Finding }
+import ./form { Form }
+import ./navigation { Direction, Stride, destination, landing_after, trap_around }
+import ./parts { Part }
+import ./speech { Announcement, Node, announce }
+
+// These are the things that can be done in the reader. Each one gets one announcement.
+pub type Gesture = listen | move(Stride, Direction) | activate | type_in(Text) | lift
+
+// A report names a step and not a part, since a step is all that the tester can point at.
+pub type Command =
+  | perform(Gesture)
+  | report(step: Int, defect: Defect, note: Text)
+  | withdraw(finding: Int)
+  | finish
+
+// `part` and `form` are as the gesture left them. The debrief replays the run from these.
+pub data Step { gesture: Gesture, part: Part, form: Form, heard: Announcement }
+
+pub type Exercise {
+  pub readonly planted: List<Barrier>,
+  pub readonly steps: List<Step>,
+  pub readonly findings: List<Finding> = [],
+  pub readonly is_over: Bool = false,
+}
+  claim @steps.size > 0
+  // Each announcement comes from the name, role and state of the part that the cursor was on.
+  claim every step in @steps {
+    step.heard == announce(expose(step.form, @planted, step.part))
+  }
+
+pub fn Exercise.new(take planted: List<Barrier>) -> Exercise {
+  claim result.planted == planted and result.findings.is_empty() and not result.is_over
+
+  first = step_to(:title, Form(), planted, :listen)
+  Exercise { planted, steps: [first] }
+}
+
+pub fn Exercise.now(self) -> read Step { @steps[@steps.size - 1] }
+
+// This is all that the page may know about the cursor's part while the form is hidden.
+pub fn Exercise.node(self) -> Node { expose(@now().form, @planted, @now().part) }
+
+// Returns the form as it was when it was last accepted.
+pub fn Exercise.sent_form(self) -> Form? { @steps.last_where(step => step.form.is_confirmed)?.form }
+
+pub fn Exercise.apply(edit self, command: Command) {
+  // The way out works wherever the cursor is, and costs the tester nothing that they've done.
+  claim if command == :finish {
+    @is_over and identical(@findings, old @findings) and identical(@steps, old @steps)
+  }
+
+  // A lift never leaves the tester in a trap.
+  claim if command == :perform(:lift) and not @is_over {
+    trap_around(@planted, @now().part) is none
+  }
+
+  // Once the answers have been shown, nothing can be added or taken back.
+  claim if old @is_over { identical(self, old self) }
+  claim identical(@planted, old @planted)
+
+  if @is_over { return }
+  match command {
+    :perform(gesture) => @steps.push(step_after(@now(), @planted, gesture))
+    :report(step, defect, note) => @report(step, defect, note)
+    :withdraw(at) => if 0 <= at < @findings.size { _ = @findings.remove(at) }
+    :finish => @is_over = true
+  }
+}
+
+// This compares only what the tester did, so that refusing a duplicate gives nothing away.
+pub fn Exercise.has_reported(self, step: Int, defect: Defect) -> Bool {
+  part = @steps.get(step)?.part else return false
+  @findings.any(finding => finding.part == part and finding.defect == defect)
+}
+
+fn Exercise.report(edit self, at: Int, defect: Defect, note: Str) {
+  step = @steps.get(at) else return
+  if @has_reported(at, defect) { return }
+  @findings.push(Finding { part: step.part, defect, heard: step.heard.text(), note: note.trim() })
+}
+
+fn step_after(previous: Step, planted: [Barrier], gesture: Gesture) -> Step {
+  var form = previous.form, part = previous.part
+  match gesture {
+    :listen => {}
+    :move(stride, direction) => part = destination(form, planted, part, stride, direction)
+    :type_in(text) => form.type_in(part, text)
+    :lift => part = landing_after(part)
+    :activate => {
+      form.activate(part)
+      if part == :send { part = focus_after_sending(form, planted) }
+    }
+  }
+
+  step_to(part, form, planted, gesture)
+}
+
+// A silent error doesn't draw the focus, so if it's the only one, the button seems to do nothing.
+fn focus_after_sending(form: Form, planted: [Barrier]) -> Part {
+  if form.is_confirmed { return :confirmation }
+  Part.all.first_where(part => expose(form, planted, part).state.error is not none) else :send
+}
+
+fn step_to(part: Part, take form: Form, planted: [Barrier], gesture: Gesture) -> Step {
+  heard = announce(expose(form, planted, part))
+  Step { gesture, part, form, heard }
+}
