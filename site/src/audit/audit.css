@@ -1,0 +1,42 @@
+.audit {
+  display: grid;
+  grid-template: "top top top" auto "task console findings" 1fr / 16.5rem minmax(0, 1fr) 16.5rem;
+  gap: 1rem 1.5rem;
+  max-width: 90rem;
+  margin: auto;
+  padding: 0 1.25rem 1.25rem;
+}
+
+header {
+  position: sticky;
+  top: 0;
+  z-index: 1;
+  display: flex;
+  grid-area: top;
+  gap: 1rem;
+  align-items: center;
+  min-height: 3.75rem;
+  border-bottom: 1px solid var(--border);
+  background: var(--background);
+}
+
+h1 { margin: 0; font-size: 1.3rem; }
+header p { margin-right: auto; }
+
+.console {
+  display: grid;
+  grid-area: console;
+  grid-template: minmax(0, 1fr) auto / minmax(0, 1fr);
+  gap: 1rem;
+  height: clamp(31rem, 100dvh - 6rem, 52rem);
+}
+
+@media (width < 68rem) {
+  .audit { grid-template: "top top" "task console" "findings findings" / 16.5rem minmax(0, 1fr); }
+}
+
+@media (width < 46rem) {
+  .audit { grid-template: "top" "task" "console" "findings" / minmax(0, 1fr); padding-inline: 0.75rem; }
+  h1 { font-size: 1rem; }
+  header p { font-size: 0.8rem; }
+}

@@ -1,0 +1,52 @@
+// Turns the tester's keys and clicks into commands.
+import widgets/shortcuts { Keys }
+import ../rules/exercise { Gesture }
+import ../rules/navigation { Direction, Stride }
+import ../session
+
+pub table keys_for(stride: Stride, direction: Direction) -> Keys {
+  :line     | :forward  => "down"
+  :line     | :backward => "up"
+  :tab_stop | :forward  => "tab"
+  :tab_stop | :backward => "shift+tab"
+  :heading  | :forward  => "h"
+  :heading  | :backward => "shift+h"
+  :field    | :forward  => "f"
+  :field    | :backward => "shift+f"
+  :link     | :forward  => "k"
+  :link     | :backward => "shift+k"
+}
+
+// Outside the reader, these keys work the page's own buttons.
+const reader_only_keys: List<Text> = ["tab", "shift+tab", "enter", "space"]
+
+live is_under_way = session.run is some(run) and not run.exercise.is_over
+
+// Handles a key that's pressed anywhere on the page.
+pub fn press(event: KeyEvent, is_in_reader: Bool = false) {
+  keys = shortcuts.keys_of(event) else return
+  if not @is_under_way or (reader_only_keys.has(keys) and not is_in_reader) { return }
+  gesture = gesture_for(keys) else return
+  event.prevent_default()
+  event.stop_propagation()
+  if gesture is :move(_, _) or not event.repeat { perform(gesture) }
+}
+
+fn gesture_for(keys: Str) -> Gesture? {
+  for stride in Stride.all {
+    for direction in Direction.all {
+      if keys == keys_for(stride, direction) { return :move(stride, direction) }
+    }
+  }
+
+  match keys {
+    "enter" | "space" => :activate
+    "s" => :listen
+    else => none
+  }
+}
+
+pub fn perform(gesture: Gesture) {
+  session.apply(:perform(gesture))
+  Window.focus("reader")
+}

@@ -1,0 +1,27 @@
+.reader {
+  display: grid;
+  grid-template: minmax(5rem, 1fr) auto / minmax(0, 1fr);
+  min-height: 0;
+  border: 1px solid var(--border);
+  border-radius: 1rem;
+  background: var(--blackout);
+}
+
+.history { display: flex; flex-direction: column; overflow-y: auto; padding: 1rem 1.25rem 0.5rem; }
+.opening { margin: auto; padding: 1rem; color: var(--muted-foreground); text-align: center; }
+ol { margin: 0; padding-left: 3rem; color: #a4adba; font: 0.85rem/1.6rem var(--font-speech); }
+li { margin: 0; overflow-wrap: anywhere; }
+li::marker { color: #77808d; }
+
+#reader {
+  display: grid;
+  gap: 0.75rem;
+  align-content: space-between;
+  min-height: 11rem;
+  margin: 0.5rem;
+  padding: 1.1rem 1.25rem;
+  border-radius: 0.6rem;
+  background: #12161c;
+}
+
+#reader:focus-within { outline: 2px solid var(--primary); outline-offset: -2px; }

@@ -1,0 +1,20 @@
+// What the page tests do as a tester. They mostly use these forms:
+// - First audit 3 has a silent error on the date, no label on the amount, and a trap in the
+//   updates.
+// - First audit 6 has no label on the staff number, a trap in the payment, and a silent date.
+import test_tabs { BrowserTab, css, open_tab }
+
+pub fn begin(level: Str, number: Int) -> BrowserTab {
+  tab = open_tab("/")
+  tab.click(css(".choice strong", text: level))
+  tab.type("Form number", "{number}")
+  tab.click("Start the exercise")
+  tab
+}
+
+// Presses each of the keys, which have spaces between them.
+pub fn press(tab: BrowserTab, keys: Str) {
+  for key in keys.split(' ') { tab.press(key) }
+}
+
+pub fn heard(tab: BrowserTab) -> Text { tab.texts(css(".spoken")).join("\n") }
