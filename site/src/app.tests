@@ -1,5 +1,5 @@
 import test_tabs { css, open_tab }
-import ./tester { begin, heard, press }
+import ./tester { begin, fill, fill_claim, heard, press }
 
 with test_tabs
 
@@ -58,4 +58,46 @@ test "a held Space ticks a box once" {
   tab.key_repeat("space")
   tab.key_up("space")
   expect heard(tab) == "This expense was for work, checkbox, checked, required"
+}
+
+test "while typing, letters are text, and Tab keeps them and moves on" {
+  tab = begin("Warm-up", 1)
+  press(tab, "f enter h space k f tab")
+  expect tab.texts(css(".line")).last() == "Full name, edit, h kf, required"
+  expect heard(tab) == "Staff number, edit, blank, required"
+  press(tab, "shift+f enter backspace s enter")
+  expect heard(tab) == "Full name, edit, h ks, required"
+}
+
+test "a click on the keypad keeps half-typed text in its own field" {
+  tab = begin("Warm-up", 1)
+  press(tab, "f f enter 2 0")
+  tab.click("Previous field")
+  expect heard(tab) == "Full name, edit, blank, required"
+  press(tab, "f")
+  expect heard(tab) == "Staff number, edit, 20, required, invalid entry: Use exactly five digits"
+}
+
+test "a silent error holds the claim up until it's mended, and no hidden clue is on the page" {
+  tab = begin("First audit", 3)
+  fill_claim(tab, "4 January 2027")
+  press(tab, "enter")
+  expect heard(tab) == "Send claim, button"
+  expect not tab.has_text(css(".task"), "The claim is sent.")
+  for clue in ["Amount", "Write it like", "invalid"] { expect not tab.screen().contains(clue) }
+
+  press(tab, "h h h f")
+  fill(tab, "4/1/2027")
+  press(tab, "shift+h shift+h shift+f enter")
+  expect heard(tab) == "Your claim has been sent, alert"
+  expect tab.has_text(css(".task"), "The claim is sent.")
+}
+
+test "with no barriers, the same mistake is announced" {
+  tab = begin("Warm-up", 3)
+  fill_claim(tab, "4 January 2027")
+  press(tab, "enter")
+  expect heard(tab)
+    == "Date of expense, edit, 4 January 2027, required, invalid entry: Write it like 31/01/2027"
+  expect tab.screen().contains("Amount")
 }

@@ -18,3 +18,23 @@ pub fn press(tab: BrowserTab, keys: Str) {
 }
 
 pub fn heard(tab: BrowserTab) -> Text { tab.texts(css(".spoken")).join("\n") }
+
+pub fn fill(tab: BrowserTab, text: Str) {
+  tab.press("enter")
+  tab.type(css("#draft"), text)
+  tab.press("enter")
+}
+
+// Answers everything from the top of a form that has no trap before its receipt. It goes round the
+// updates by wrapping backward, and ends on the Send button.
+pub fn fill_claim(tab: BrowserTab, date: Str) {
+  press(tab, "f")
+  fill(tab, "Robin Okafor")
+  press(tab, "f")
+  fill(tab, "20417")
+  press(tab, "h f")
+  fill(tab, date)
+  press(tab, "f enter enter enter f")
+  fill(tab, "48.60")
+  press(tab, "h f enter h h up up space down")
+}

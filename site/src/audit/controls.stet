@@ -19,6 +19,10 @@ pub table keys_for(stride: Stride, direction: Direction) -> Keys {
 
 // Outside the reader, these keys work the page's own buttons.
 const reader_only_keys: List<Text> = ["tab", "shift+tab", "enter", "space"]
+const keys_while_typing: List<Text> = ["tab", "shift+tab", "enter", "up", "down"]
+
+// This is what's being typed in the current field. It's none while letters are shortcuts.
+pub var draft: Text? = none
 
 live is_under_way = session.run is some(run) and not run.exercise.is_over
 
@@ -26,6 +30,7 @@ live is_under_way = session.run is some(run) and not run.exercise.is_over
 pub fn press(event: KeyEvent, is_in_reader: Bool = false) {
   keys = shortcuts.keys_of(event) else return
   if not @is_under_way or (reader_only_keys.has(keys) and not is_in_reader) { return }
+  if event.in_text_field and not keys_while_typing.has(keys) { return }
   gesture = gesture_for(keys) else return
   event.prevent_default()
   event.stop_propagation()
@@ -47,6 +52,22 @@ fn gesture_for(keys: Str) -> Gesture? {
 }
 
 pub fn perform(gesture: Gesture) {
-  session.apply(:perform(gesture))
-  Window.focus("reader")
+  node = session.run?.exercise.node() else return
+  if gesture != :activate or node.role != :text_field {
+    stop_typing()
+    session.apply(:perform(gesture))
+  } else if @draft is none {
+    @draft = node.state.value
+  } else {
+    stop_typing()
+  }
+
+  Window.focus(if @draft is none { "reader" } else { "draft" })
+}
+
+pub fn set_draft(text: Str) { @draft = text }
+
+// As in a real form, what was typed stays in the field however the tester leaves it.
+fn stop_typing() {
+  if @draft.take() is some(text) { session.apply(:perform(:type_in(text))) }
 }

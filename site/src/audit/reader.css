@@ -25,3 +25,6 @@ li::marker { color: #77808d; }
 }
 
 #reader:focus-within { outline: 2px solid var(--primary); outline-offset: -2px; }
+#reader:focus-within .when-unfocused, #reader:not(:focus-within) .when-focused { display: none; }
+.prompt { color: var(--muted-foreground); font-size: 0.9rem; font-weight: 400; }
+#draft { color: var(--foreground); font: 1.1rem var(--font-speech); }

@@ -1,17 +1,19 @@
-// The pretend screen reader. It's given announcements, and nothing else about the form.
-import ../rules/speech { Announcement }
+// The pretend screen reader. It's given the announcements and the current role, and no more.
+import ../rules/speech { Announcement, Role }
 import ./caption { Caption }
 import ./controls
 
 // Older lines aren't drawn, so that a held key can't slow the page down.
 const lines_shown = 100
 
-pub view Reader(transcript: List<Announcement>) {
+pub view Reader(transcript: List<Announcement>, role: Role) {
   live latest = transcript.size - 1
 
   <section class="reader" aria-label="Pretend screen reader">
     <div class="history" follow={transcript.size}>
-      <p class="opening">"The form is hidden. Press ↓ to hear its next line."</p>
+      <p class="opening">
+        "The form is back here in the dark. Arrows read every line, and the other keys skip ahead."
+      </p>
       <ol aria-label="Earlier announcements">
         for step in max(0, @latest - lines_shown)..@latest {
           <li value={step + 1}><span class="line">{transcript[step].text()}</span></li>
@@ -27,6 +29,31 @@ pub view Reader(transcript: List<Announcement>) {
       on.keydown={controls.press(event, is_in_reader: true)}
     >
       <div aria-live="polite"><Caption key={@latest} heard={transcript[@latest]}/></div>
+      if controls.draft is some(draft) {
+        <label class="prompt">
+          "Type, and then press Enter"
+          <input
+            id="draft"
+            maxlength="40"
+            autocomplete="off"
+            spellcheck="false"
+            value={draft}
+            on.input={controls.set_draft(value)}
+          />
+        </label>
+      } else {
+        <p class="prompt when-focused">{prompt_for(role)}</p>
+        <p class="prompt when-unfocused">"Click here or press S to come back to the reader."</p>
+      }
     </div>
   </section>
+}
+
+table prompt_for(role: Role) -> Str {
+  :text_field                               => "Press Enter to type here."
+  :combo_box                                => "Press Enter for the next option."
+  :checkbox                                 => "Press Space to tick or clear it."
+  :file_button or :toggle_button or :button => "Press Enter to use it."
+  :link                                     => "Links don't leave the form in this exercise."
+  :text or :heading(_) or :alert            => "Press ↓ to read on."
 }
