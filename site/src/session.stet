@@ -15,3 +15,5 @@ pub fn start(assignment: Assignment) {
 pub fn apply(command: Command) {
   if edit @run is some(run) { run.exercise.apply(command) }
 }
+
+pub fn go_to_briefing() { @run = none }

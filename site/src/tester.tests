@@ -6,7 +6,7 @@ import test_tabs { BrowserTab, css, open_tab }
 
 pub fn begin(level: Str, number: Int) -> BrowserTab {
   tab = open_tab("/")
-  tab.click(css(".choice strong", text: level))
+  choose(tab, level)
   tab.type("Form number", "{number}")
   tab.click("Start the exercise")
   tab
@@ -37,4 +37,11 @@ pub fn fill_claim(tab: BrowserTab, date: Str) {
   press(tab, "f enter enter enter f")
   fill(tab, "48.60")
   press(tab, "h f enter h h up up space down")
+}
+
+pub fn choose(tab: BrowserTab, title: Str) { tab.click(css(".choice strong", text: title)) }
+
+pub fn finish(tab: BrowserTab) {
+  tab.press("escape")
+  choose(tab, "Finish and turn the lights on")
 }

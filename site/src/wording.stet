@@ -1,5 +1,10 @@
 // The words that the page uses for the rules' cases.
 import ./rules/barriers { Defect, Level }
+import ./session { Assignment }
+
+pub fn assignment_title(assignment: Assignment) -> Text {
+  "{level_title(assignment.level)}, form {assignment.number}"
+}
 
 pub table level_title(level: Level) -> Str {
   :warm_up     => "Warm-up"

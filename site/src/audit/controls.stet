@@ -4,6 +4,9 @@ import ../rules/exercise { Gesture }
 import ../rules/navigation { Direction, Stride }
 import ../session
 
+type Intent = perform(Gesture) | leave
+pub type OpenDialog = | way_out
+
 pub table keys_for(stride: Stride, direction: Direction) -> Keys {
   :line     | :forward  => "down"
   :line     | :backward => "up"
@@ -19,10 +22,11 @@ pub table keys_for(stride: Stride, direction: Direction) -> Keys {
 
 // Outside the reader, these keys work the page's own buttons.
 const reader_only_keys: List<Text> = ["tab", "shift+tab", "enter", "space"]
-const keys_while_typing: List<Text> = ["tab", "shift+tab", "enter", "up", "down"]
+const keys_while_typing: List<Text> = ["tab", "shift+tab", "enter", "up", "down", "escape"]
 
 // This is what's being typed in the current field. It's none while letters are shortcuts.
 pub var draft: Text? = none
+pub var dialog: OpenDialog? = none
 
 live is_under_way = session.run is some(run) and not run.exercise.is_over
 
@@ -31,22 +35,27 @@ pub fn press(event: KeyEvent, is_in_reader: Bool = false) {
   keys = shortcuts.keys_of(event) else return
   if not @is_under_way or (reader_only_keys.has(keys) and not is_in_reader) { return }
   if event.in_text_field and not keys_while_typing.has(keys) { return }
-  gesture = gesture_for(keys) else return
+  intent = intent_of(keys) else return
   event.prevent_default()
   event.stop_propagation()
-  if gesture is :move(_, _) or not event.repeat { perform(gesture) }
+  if event.repeat and intent is not :perform(:move(_, _)) { return }
+  match intent {
+    :perform(gesture) => perform(gesture)
+    :leave => open_dialog(:way_out)
+  }
 }
 
-fn gesture_for(keys: Str) -> Gesture? {
+fn intent_of(keys: Str) -> Intent? {
   for stride in Stride.all {
     for direction in Direction.all {
-      if keys == keys_for(stride, direction) { return :move(stride, direction) }
+      if keys == keys_for(stride, direction) { return :perform(:move(stride, direction)) }
     }
   }
 
   match keys {
-    "enter" | "space" => :activate
-    "s" => :listen
+    "enter" | "space" => :perform(:activate)
+    "s" => :perform(:listen)
+    "escape" => :leave
     else => none
   }
 }
@@ -62,7 +71,7 @@ pub fn perform(gesture: Gesture) {
     stop_typing()
   }
 
-  Window.focus(if @draft is none { "reader" } else { "draft" })
+  close_dialog(focus: if @draft is none { "reader" } else { "draft" })
 }
 
 pub fn set_draft(text: Str) { @draft = text }
@@ -70,4 +79,19 @@ pub fn set_draft(text: Str) { @draft = text }
 // As in a real form, what was typed stays in the field however the tester leaves it.
 fn stop_typing() {
   if @draft.take() is some(text) { session.apply(:perform(:type_in(text))) }
+}
+
+pub fn open_dialog(which: OpenDialog) {
+  stop_typing()
+  @dialog = which
+}
+
+pub fn close_dialog(focus: Str = "reader") {
+  @dialog = none
+  Window.focus(focus)
+}
+
+pub fn finish() {
+  @dialog = none
+  session.apply(:finish)
 }

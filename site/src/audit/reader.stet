@@ -20,11 +20,12 @@ pub view Reader(transcript: List<Announcement>, role: Role) {
         }
       </ol>
     </div>
+    // The reader keeps Tab for itself, so it's left out of the page's own Tab order.
     <div
       id="reader"
       role="application"
       aria-label="Reader"
-      tabindex="0"
+      tabindex="-1"
       autofocus
       on.keydown={controls.press(event, is_in_reader: true)}
     >

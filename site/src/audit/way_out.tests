@@ -1,0 +1,62 @@
+import test_tabs { css }
+import ../tester { begin, choose, finish, heard, press }
+
+with test_tabs
+
+test "the keyboard alone ends the exercise from inside a trap" {
+  tab = begin("First audit", 6)
+  press(tab, "f f f tab h k down shift+tab")
+  expect heard(tab) == "Pay by bank transfer, toggle button, not pressed"
+  press(tab, "escape tab tab tab enter")
+  expect tab.is_focused(css("h1", text: "You found 0 of 3 barriers"))
+}
+
+test "the pointer alone ends the exercise from inside a trap" {
+  tab = begin("First audit", 6)
+  for _ in 0..3 { tab.click("Next field") }
+  tab.click("Way out")
+  choose(tab, "Finish and turn the lights on")
+  expect tab.is_visible("You found 0 of 3 barriers")
+}
+
+test "a lift goes on from beyond the trap" {
+  tab = begin("First audit", 6)
+  press(tab, "f f f escape")
+  choose(tab, "Lift me past this spot")
+  expect heard(tab) == "The expense, heading level 2"
+  press(tab, "tab")
+  expect heard(tab) == "Date of expense, edit, blank, required"
+}
+
+test "Escape works while typing, and carrying on loses nothing" {
+  tab = begin("First audit", 6)
+  press(tab, "f enter r o escape h")
+  if each(true, false) { choose(tab, "Carry on") } else { press(tab, "escape") }
+  expect heard(tab) == "Full name, edit, ro, required"
+  expect tab.is_focused(css("#reader"))
+}
+
+test "the reader isn't a trap itself" {
+  tab = begin("Warm-up", 1)
+  press(tab, "escape")
+  choose(tab, "Give me my Tab key back")
+  expect tab.is_focused("Way out")
+  for _ in 0..4 {
+    if not tab.is_focused("Previous line") { press(tab, "tab") }
+  }
+
+  expect tab.is_focused("Previous line")
+  expect tab.count(css(".line")) == 0
+}
+
+test "the next exercise starts afresh" {
+  tab = begin("Warm-up", 1)
+  press(tab, "f enter r")
+  finish(tab)
+  press(tab, "escape f")
+  tab.click("Try another form")
+  choose(tab, "Warm-up")
+  tab.click("Start the exercise")
+  press(tab, "f")
+  expect heard(tab) == "Full name, edit, blank, required"
+}

@@ -1,0 +1,27 @@
+// The last screen, which uncovers the form.
+import ../rules/findings
+import ../session { Run }
+import ../wording
+import ./summary
+
+pub view Debrief(run: Run) {
+  live score = findings.score(run.exercise.planted, run.exercise.findings)
+
+  <main class="debrief">
+    <header>
+      <div>
+        <p class="eyebrow">"Lights on · {wording.assignment_title(run.assignment)}"</p>
+        <h1 tabindex="-1" autofocus>{summary.headline(@score)}</h1>
+      </div>
+      <div class="row">
+        <button class="primary" on.click={session.go_to_briefing()}>"Try another form"</button>
+      </div>
+    </header>
+    <dl class="stats">
+      <div><dt>"Barriers found"</dt><dd>"{@score.found} of {@score.planted}"</dd></div>
+      <div><dt>"False alarms"</dt><dd>"{@score.false_alarms}"</dd></div>
+      <div><dt>"Announcements"</dt><dd>"{run.exercise.steps.size}"</dd></div>
+      <div><dt>"The claim"</dt><dd class="outcome">{summary.claim_outcome(run.exercise)}</dd></div>
+    </dl>
+  </main>
+}
