@@ -13,6 +13,8 @@
 }
 
 .page { min-height: 100dvh; }
+p { margin: 0; }
+h2 { font-family: var(--font-heading); font-size: 1.4rem; }
 
 /* A screen's heading takes the focus when that screen appears, but it isn't a control. */
 h1:focus { outline: none; }
@@ -24,7 +26,17 @@ h1:focus { outline: none; }
   text-transform: uppercase;
 }
 
-/* A radio button with a title and a line about it. */
+/* Something that the reader said. */
+.quote {
+  padding: 0.5rem 0.75rem;
+  border-radius: 0.45rem;
+  background: var(--blackout);
+  color: #f7f4ec;
+  font: 0.85rem/1.5 var(--font-speech);
+  overflow-wrap: anywhere;
+}
+
+/* An option with a title and a line about it. */
 .choice {
   display: flex;
   gap: 0.75rem;

@@ -45,3 +45,10 @@ pub fn finish(tab: BrowserTab) {
   tab.press("escape")
   choose(tab, "Finish and turn the lights on")
 }
+
+pub fn report(tab: BrowserTab, defect: Str, note: Str = "") {
+  tab.press("r")
+  choose(tab, defect)
+  if not note.is_empty() { tab.type("Note (optional)", note) }
+  tab.click("File the finding")
+}

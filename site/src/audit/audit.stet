@@ -3,9 +3,12 @@ import ../session { Run }
 import ../wording
 import ./controls
 import ./keypad { Key, Keypad }
+import ./notebook { Notebook }
 import ./reader { Reader }
+import ./report_dialog { ReportDialog }
 import ./task { TaskCard }
 import ./way_out { WayOut }
+import ../rules/barriers { Defect }
 
 pub view Audit(run: Run) {
   <main class="audit">
@@ -28,6 +31,14 @@ pub view Audit(run: Run) {
       />
       <Keypad/>
     </div>
+    <Notebook findings={run.exercise.findings} suspects={run.assignment.level.defects()}/>
     if controls.dialog is some(:way_out) { <WayOut/> }
+    if controls.dialog is some(:report(step)) {
+      <ReportDialog
+        step={step}
+        heard={run.exercise.steps[step].heard.text()}
+        already_filed={Defect.all.filter(defect => run.exercise.has_reported(step, defect))}
+      />
+    }
   </main>
 }

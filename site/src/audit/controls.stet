@@ -1,11 +1,12 @@
 // Turns the tester's keys and clicks into commands.
 import widgets/shortcuts { Keys }
+import ../rules/barriers { Defect }
 import ../rules/exercise { Gesture }
 import ../rules/navigation { Direction, Stride }
 import ../session
 
-type Intent = perform(Gesture) | leave
-pub type OpenDialog = | way_out
+type Intent = perform(Gesture) | report | leave
+pub type OpenDialog = way_out | report(step: Int)
 
 pub table keys_for(stride: Stride, direction: Direction) -> Keys {
   :line     | :forward  => "down"
@@ -41,6 +42,7 @@ pub fn press(event: KeyEvent, is_in_reader: Bool = false) {
   if event.repeat and intent is not :perform(:move(_, _)) { return }
   match intent {
     :perform(gesture) => perform(gesture)
+    :report => report_here()
     :leave => open_dialog(:way_out)
   }
 }
@@ -55,6 +57,7 @@ fn intent_of(keys: Str) -> Intent? {
   match keys {
     "enter" | "space" => :perform(:activate)
     "s" => :perform(:listen)
+    "r" => :report
     "escape" => :leave
     else => none
   }
@@ -89,6 +92,16 @@ pub fn open_dialog(which: OpenDialog) {
 pub fn close_dialog(focus: Str = "reader") {
   @dialog = none
   Window.focus(focus)
+}
+
+pub fn report_here() {
+  stop_typing()
+  if session.run is some(run) { open_dialog(:report(run.exercise.steps.size - 1)) }
+}
+
+pub fn file_finding(step: Int, defect: Defect, note: Str) {
+  session.apply(:report(step, defect, note))
+  close_dialog()
 }
 
 pub fn finish() {

@@ -11,6 +11,9 @@
 .opening { margin: auto; padding: 1rem; color: var(--muted-foreground); text-align: center; }
 ol { margin: 0; padding-left: 3rem; color: #a4adba; font: 0.85rem/1.6rem var(--font-speech); }
 li { margin: 0; overflow-wrap: anywhere; }
+li:hover { color: var(--foreground); }
+li button { float: right; height: 1.6rem; min-height: 0; color: inherit; opacity: 0.5; }
+li:hover button { opacity: 1; }
 li::marker { color: #77808d; }
 
 #reader {

@@ -1,4 +1,5 @@
 // The pretend screen reader. It's given the announcements and the current role, and no more.
+import icons { Icon }
 import ../rules/speech { Announcement, Role }
 import ./caption { Caption }
 import ./controls
@@ -16,7 +17,19 @@ pub view Reader(transcript: List<Announcement>, role: Role) {
       </p>
       <ol aria-label="Earlier announcements">
         for step in max(0, @latest - lines_shown)..@latest {
-          <li value={step + 1}><span class="line">{transcript[step].text()}</span></li>
+          <li value={step + 1}>
+            // A hundred of these would clog the Tab order, and R does their job for a keyboard.
+            <button
+              class="ghost icon small"
+              tabindex="-1"
+              title="Report this line"
+              aria-label="Report line {step + 1}"
+              on.click={controls.open_dialog(:report(step))}
+            >
+              <Icon name={icons.flag}/>
+            </button>
+            <span class="line">{transcript[step].text()}</span>
+          </li>
         }
       </ol>
     </div>
@@ -44,7 +57,9 @@ pub view Reader(transcript: List<Announcement>, role: Role) {
         </label>
       } else {
         <p class="prompt when-focused">{prompt_for(role)}</p>
-        <p class="prompt when-unfocused">"Click here or press S to come back to the reader."</p>
+        <p class="prompt when-unfocused">
+          "Press S, or click this panel, to come back to the reader."
+        </p>
       }
     </div>
   </section>

@@ -1,5 +1,5 @@
 .task { display: grid; grid-area: task; gap: 0.9rem; align-content: start; }
-h2 { margin: 0; font-size: 1.3rem; }
+h2 { margin: 0; }
 
 .papers { display: grid; grid-template-columns: repeat(auto-fit, minmax(10rem, 1fr)); gap: 0.9rem; }
 .paper { overflow: hidden; border-radius: 0.6rem; background: var(--paper); color: var(--paper-ink); }

@@ -31,5 +31,6 @@ pub view TaskCard(is_sent: Bool) {
         <p class="muted">"Make mistakes on purpose. A good form tells you what went wrong."</p>
       }
     </div>
+    <p class="muted">"Stuck, or finished? " <kbd>"Esc"</kbd> " is your way out, even in a trap."</p>
   </section>
 }

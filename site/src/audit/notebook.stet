@@ -1,0 +1,43 @@
+// The findings that have been filed so far. Whether they're right is kept for the debrief.
+import icons { Icon }
+import ../rules/barriers { Defect }
+import ../rules/findings { Finding }
+import ../session
+import ../wording
+
+pub view Notebook(findings: List<Finding>, suspects: List<Defect>) {
+  <section class="notebook" aria-labelledby="notebook-title" tabindex="-1">
+    <h2 id="notebook-title" aria-live="polite" aria-atomic="true">
+      "Your findings ({findings.size})"
+    </h2>
+    if findings.is_empty() {
+      <p class="muted">"When something gets in your way, press " <kbd>"R"</kbd> " to report it."</p>
+    }
+    <ul>
+      for at, finding in findings key (finding.part, finding.defect) {
+        title = wording.defect_title(finding.defect)
+        <li>
+          <strong>{title}</strong>
+          <button
+            class="ghost icon small"
+            aria-label="Withdraw finding {at + 1}, {title}"
+            on.click={session.apply(:withdraw(at))}
+          >
+            <Icon name={icons.x}/>
+          </button>
+          <p class="heard">{finding.heard}</p>
+          if not finding.note.is_empty() { <p>{finding.note}</p> }
+        </li>
+      }
+    </ul>
+    if not suspects.is_empty() {
+      <h3 class="eyebrow">"Listen for"</h3>
+      <dl>
+        for defect in Defect.all.filter(kind => suspects.has(kind)) {
+          <dt>{wording.defect_title(defect)}</dt>
+          <dd>{wording.defect_symptom(defect)}</dd>
+        }
+      </dl>
+    }
+  </section>
+}

@@ -1,0 +1,54 @@
+import test_tabs { css }
+import ../tester { begin, choose, finish, heard, press, report }
+
+with test_tabs
+
+test "a finding is filed by keyboard, and shows only what was heard" {
+  tab = begin("First audit", 6)
+  press(tab, "f f r space tab h m enter")
+  expect tab.texts(css(".notebook li")) == ["Missing label edit, blank, required hm"]
+  expect tab.is_visible("Your findings (1)") and tab.is_focused(css("#reader"))
+  expect heard(tab) == "edit, blank, required" and tab.count(css("#draft")) == 0
+}
+
+test "a report needs a defect, and one that's abandoned leaves nothing behind" {
+  tab = begin("First audit", 6)
+  press(tab, "r")
+  tab.click("File the finding")
+  choose(tab, "Focus trap")
+  tab.type("Note (optional)", "half a thought")
+  press(tab, "escape r")
+  expect tab.value("Note (optional)") == "" and tab.count(css("dialog :checked")) == 0
+  tab.click("Cancel")
+  expect tab.is_visible("Your findings (0)")
+}
+
+test "a finding can't be filed twice, until it's withdrawn" {
+  tab = begin("First audit", 6)
+  report(tab, "Vague link")
+  report(tab, "Focus trap")
+  press(tab, "r")
+  expect tab.texts(css("dialog :disabled + span strong")) == ["Focus trap", "Vague link"]
+  press(tab, "escape")
+  tab.click("Withdraw finding 1, Vague link")
+  report(tab, "Vague link")
+  expect tab.texts(css(".notebook li strong")) == ["Focus trap", "Vague link"]
+}
+
+test "a double click withdraws one finding" {
+  tab = begin("First audit", 6)
+  report(tab, "Vague link")
+  report(tab, "Focus trap")
+  tab.double_click("Withdraw finding 1, Vague link")
+  expect tab.texts(css(".notebook li strong")) == ["Focus trap"]
+}
+
+test "an earlier line can be reported from the transcript" {
+  tab = begin("First audit", 6)
+  press(tab, "f f f")
+  tab.click("Report line 3")
+  choose(tab, "Missing label")
+  tab.click("File the finding")
+  finish(tab)
+  expect tab.is_visible("You found 1 of 3 barriers")
+}

@@ -1,0 +1,3 @@
+form { gap: 0.8rem; }
+fieldset { display: grid; gap: 0.35rem; }
+.choice { padding-block: 0.4rem; }

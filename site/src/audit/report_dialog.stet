@@ -1,0 +1,50 @@
+// Files a finding about the part that was heard at one step.
+import widgets/dialog { Dialog }
+import ../rules/barriers { Defect }
+import ../wording
+import ./controls
+
+pub view ReportDialog(step: Int, heard: Str, already_filed: List<Defect>) {
+  var defect: Defect? = none
+  var note = ""
+
+  <Dialog aria-label="Report a barrier" on.close={controls.close_dialog()}>
+    <h2>"Report a barrier"</h2>
+    <form on.submit={controls.file_finding(step, @defect else return, @note)}>
+      <p class="quote">{heard}</p>
+      <fieldset>
+        <legend>"What's wrong with it?"</legend>
+        for choice in Defect.all {
+          is_filed = already_filed.has(choice)
+          <label class="choice">
+            <input
+              type="radio"
+              name="defect"
+              required
+              disabled={is_filed}
+              checked={@defect == choice}
+              on.change={@defect = choice}
+            />
+            <span>
+              <strong>{wording.defect_title(choice)}</strong>
+              <small>
+                if is_filed {
+                  "You've already reported this."
+                } else {
+                  {wording.defect_symptom(choice)}
+                }
+              </small>
+            </span>
+          </label>
+        }
+      </fieldset>
+      <label>
+        "Note (optional)" <input maxlength="200" autocomplete="off" value={edit @note}/>
+      </label>
+      <footer>
+        <button class="primary">"File the finding"</button>
+        <button type="button" on.click={controls.close_dialog()}>"Cancel"</button>
+      </footer>
+    </form>
+  </Dialog>
+}
