@@ -2,6 +2,7 @@
 import ../rules/findings
 import ../session { Run }
 import ../wording
+import ./route_map { RouteMap }
 import ./summary
 
 pub view Debrief(run: Run) {
@@ -23,5 +24,8 @@ pub view Debrief(run: Run) {
       <div><dt>"Announcements"</dt><dd>"{run.exercise.steps.size}"</dd></div>
       <div><dt>"The claim"</dt><dd class="outcome">{summary.claim_outcome(run.exercise)}</dd></div>
     </dl>
+    <div class="uncovered">
+      <RouteMap exercise={run.exercise}/>
+    </div>
   </main>
 }
