@@ -1,16 +1,28 @@
-// The uncovered form.
+// The uncovered form, with the tester's route across it.
 import extra/zoomable { Zoomable }
 import ../rules/exercise { Exercise }
 import ./form_drawing { FormDrawing }
 import ./layout { sheet_height, sheet_width }
+import ./replay { Replay }
+import ./route_drawing { Legend, RouteDrawing }
 
 pub view RouteMap(exercise: Exercise) {
+  var shown: Int = exercise.steps.size
+  live step = exercise.steps[@shown - 1]
+
   <section class="route-map" aria-labelledby="map-title">
-    <h2 id="map-title">"The form you couldn't see"</h2>
+    <h2 id="map-title">"The form, and where you went"</h2>
+    <Legend/>
+    <Replay shown={edit @shown} total={exercise.steps.size} heard={@step.heard.text()}/>
     <div class="frame">
       <Zoomable label="The uncovered form" most={4.0}>
-        <svg viewBox="0 0 {sheet_width} {sheet_height}" role="img" aria-label="The expense form">
-          <FormDrawing form={exercise.now().form} planted={exercise.planted}/>
+        <svg
+          viewBox="0 0 {sheet_width} {sheet_height}"
+          role="img"
+          aria-label="The expense form with your route. The Step slider reads the route out."
+        >
+          <FormDrawing form={@step.form} planted={exercise.planted}/>
+          <RouteDrawing steps={exercise.steps[..@shown]}/>
         </svg>
       </Zoomable>
     </div>
