@@ -2,11 +2,18 @@
 import ../rules/findings
 import ../session { Run }
 import ../wording
+import ./barrier_list { BarrierList }
 import ./route_map { RouteMap }
 import ./summary
 
 pub view Debrief(run: Run) {
+  var steps_shown: Int = run.exercise.steps.size
   live score = findings.score(run.exercise.planted, run.exercise.findings)
+
+  fn show_step(number: Int) {
+    @steps_shown = number
+    Window.scroll_into_view("cursor")
+  }
 
   <main class="debrief">
     <header>
@@ -25,7 +32,8 @@ pub view Debrief(run: Run) {
       <div><dt>"The claim"</dt><dd class="outcome">{summary.claim_outcome(run.exercise)}</dd></div>
     </dl>
     <div class="uncovered">
-      <RouteMap exercise={run.exercise}/>
+      <RouteMap exercise={run.exercise} shown={edit @steps_shown}/>
+      <BarrierList exercise={run.exercise} on.show={show_step(value)}/>
     </div>
   </main>
 }

@@ -10,7 +10,8 @@ text { dominant-baseline: central; }
 .rule { fill: #e2dccd; }
 .label { font-size: 13px; font-weight: 700; }
 .hint { fill: var(--paper-muted); font-size: 12px; }
-.underlined { fill: #1c5a51; text-decoration: underline; }
+.underlined rect { fill: #efeadc; }
+.underlined text { fill: #1c5a51; text-decoration: underline; }
 
 .box, .toggle rect { fill: white; stroke: #8d9199; }
 .invalid .box { fill: #fff4f2; stroke: #bd2a1e; stroke-width: 2; }

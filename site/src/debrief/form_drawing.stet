@@ -11,7 +11,12 @@ pub view FormDrawing(form: Form, planted: List<Barrier>) {
     <rect class="banner" width={sheet_width} height="52"/>
     <text class="company" x="40" y="26">"Larkspur & Finch"</text>
     for part in Part.all.filter(part => form.shows(part)) {
-      <g class="part" data-part={part.name} class.on={form.is_on(part)} class.invalid={form.visible_error(part) is not none}>
+      <g
+        class="part"
+        data-part={part.name}
+        class.on={form.is_on(part)}
+        class.invalid={form.visible_error(part) is not none}
+      >
         <PartDrawing form={form} part={part} label={visible_label(planted, part)}/>
       </g>
     }
@@ -29,10 +34,22 @@ view PartDrawing(form: Form, part: Part, label: Str) {
       <text class="heading" x={@area.x} y={@area.middle()}>{label}</text>
     }
     :text => <text class.hint={part != :introduction} x={@area.x} y={@area.middle()}>{label}</text>
-    :link => <text class="underlined" x={@area.x} y={@area.middle()}>{label}</text>
+    :link => <Plate class="underlined" area={@area} label={label}/>
     :text_field => <Field area={@area} label={label} answer={form.answer(part)} error={@error}/>
-    :combo_box => <Field area={@area} label={label} answer={form.answer(part)} error={@error} cue="▾"/>
-    :file_button => <Field area={@area} label={label} answer={form.answer(part)} error={@error} cue="Browse…"/>
+    :combo_box => <Field
+      area={@area}
+      label={label}
+      answer={form.answer(part)}
+      error={@error}
+      cue="▾"
+    />
+    :file_button => <Field
+      area={@area}
+      label={label}
+      answer={form.answer(part)}
+      error={@error}
+      cue="Browse…"
+    />
     :checkbox => <Checkbox area={@area} label={label} error={@error}/>
     :toggle_button => <Plate class="toggle" area={@area} label={label}/>
     :button => <Plate class="send" area={@area} label={label}/>
@@ -44,6 +61,7 @@ view Field(area: Area, label: Str, answer: Str, error: Str, cue: Str = "") {
   <text class="label" x={area.x} y={area.y - 13}>"{label} *"</text>
   <text class="error" x={area.right() - 14} y={area.y - 13} text-anchor="end">{error}</text>
   <rect class="box" x={area.x} y={area.y} width={area.width} height={area.height} rx="6"/>
+
   // The inner drawing cuts a long answer off at the edge of its box.
   <svg x={area.x + 12} y={area.y} width={area.width - 24} height={area.height}>
     <text class="answer" y={area.height / 2}>{answer}</text>

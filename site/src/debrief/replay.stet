@@ -12,7 +12,9 @@ pub view Replay(edit shown: Int, total: Int, heard: Str) {
 
     while @shown < total {
       await sleep(pace)
-      @shown += 1
+
+      // Something else may have jumped to the last step during the wait.
+      @shown = min(@shown + 1, total)
     }
 
     @is_playing = false
@@ -28,10 +30,18 @@ pub view Replay(edit shown: Int, total: Int, heard: Str) {
       <Icon name={if @is_playing { icons.pause } else { icons.play }}/>
       if @is_playing { "Pause" } else { "Replay" }
     </button>
-    <input type="range" aria-label="Step" aria-valuetext="{@shown}: {heard}" min="1" max={total} value={@shown} on.input={
-      @is_playing = false
-      @shown = value
-    }/>
+    <input
+      type="range"
+      aria-label="Step"
+      aria-valuetext="{@shown}: {heard}"
+      min="1"
+      max={total}
+      value={@shown}
+      on.input={
+        @is_playing = false
+        @shown = value
+      }
+    />
     <span class="position number">"{@shown} of {total}"</span>
     <p class="quote">{heard}</p>
   </div>

@@ -4,11 +4,11 @@ import ../rules/parts { Part }
 import ./layout { area_of }
 
 pub table Travel | label: Str {
-  by_line | "By line"
-  by_field | "By field or Tab"
-  by_heading | "By heading"
-  by_link | "By link"
-  carried | "Lifted, or moved by the form"
+  by_line        | "By line"
+  by_field       | "By field or Tab"
+  by_heading     | "By heading"
+  by_link        | "By link"
+  carried        | "Lifted, or moved by the form"
 }
 
 pub data Leg { from: Part, to: Part, travel: Travel }
@@ -25,11 +25,11 @@ pub fn legs(steps: [Step]) -> Map<Leg, Int> {
 }
 
 table travel_of(gesture: Gesture) -> Travel {
-  :move(:line, _) => :by_line
+  :move(:line, _)    => :by_line
   :move(:heading, _) => :by_heading
-  :move(:link, _) => :by_link
-  :move(_, _) => :by_field
-  else => :carried
+  :move(:link, _)    => :by_link
+  :move(_, _)        => :by_field
+  else               => :carried
 }
 
 // The route touches a part at its right edge, clear of its words.

@@ -8,7 +8,7 @@
 
 .arrowhead { fill: context-stroke; }
 .stop { fill: white; stroke: var(--paper-ink); stroke-width: 2; }
-.cursor { fill: #f5b84040; stroke: var(--paper-ink); stroke-width: 2.5; }
+.cursor { fill: #f5b84040; stroke: var(--paper-ink); stroke-width: 2.5; scroll-margin: 9rem; }
 
 ul { display: flex; flex-wrap: wrap; gap: 0.25rem 1rem; margin: 0; padding: 0; font-size: 0.85rem; }
 li { display: flex; gap: 0.35rem; align-items: center; margin: 0; }

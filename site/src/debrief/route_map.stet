@@ -1,13 +1,14 @@
 // The uncovered form, with the tester's route across it.
 import extra/zoomable { Zoomable }
 import ../rules/exercise { Exercise }
+import ./barrier_list { BarrierPins }
 import ./form_drawing { FormDrawing }
 import ./layout { sheet_height, sheet_width }
 import ./replay { Replay }
 import ./route_drawing { Legend, RouteDrawing }
 
-pub view RouteMap(exercise: Exercise) {
-  var shown: Int = exercise.steps.size
+// `shown` is how many of the steps are drawn.
+pub view RouteMap(exercise: Exercise, edit shown: Int) {
   live step = exercise.steps[@shown - 1]
 
   <section class="route-map" aria-labelledby="map-title">
@@ -23,6 +24,7 @@ pub view RouteMap(exercise: Exercise) {
         >
           <FormDrawing form={@step.form} planted={exercise.planted}/>
           <RouteDrawing steps={exercise.steps[..@shown]}/>
+          <BarrierPins exercise={exercise}/>
         </svg>
       </Zoomable>
     </div>
