@@ -1,8 +1,12 @@
 // The last screen, which uncovers the form.
+import browser
 import ../rules/findings
 import ../session { Run }
 import ../wording
 import ./barrier_list { BarrierList }
+import ./marks { marked_findings }
+import ./marks_table { MarksTable }
+import ./report { report_text }
 import ./route_map { RouteMap }
 import ./summary
 
@@ -15,6 +19,11 @@ pub view Debrief(run: Run) {
     Window.scroll_into_view("cursor")
   }
 
+  fn download_report() {
+    text = report_text(wording.assignment_title(run.assignment), run.exercise)
+    Files.download(File([text], "findings-{run.assignment.number}.txt"))
+  }
+
   <main class="debrief">
     <header>
       <div>
@@ -22,6 +31,7 @@ pub view Debrief(run: Run) {
         <h1 tabindex="-1" autofocus>{summary.headline(@score)}</h1>
       </div>
       <div class="row">
+        <button on.click={download_report()}>"Download the report"</button>
         <button class="primary" on.click={session.go_to_briefing()}>"Try another form"</button>
       </div>
     </header>
@@ -34,6 +44,7 @@ pub view Debrief(run: Run) {
     <div class="uncovered">
       <RouteMap exercise={run.exercise} shown={edit @steps_shown}/>
       <BarrierList exercise={run.exercise} on.show={show_step(value)}/>
+      <MarksTable findings={marked_findings(run.exercise)}/>
     </div>
   </main>
 }

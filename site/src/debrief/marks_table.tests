@@ -1,0 +1,82 @@
+import test_tabs { BrowserTab, css }
+import ../tester { begin, finish, press, report }
+
+with test_tabs
+
+// Files findings that get each of the four verdicts.
+fn mixed_audit() -> BrowserTab {
+  tab = begin("First audit", 6)
+  press(tab, "f")
+  report(tab, "Missing label")
+  press(tab, "f")
+  report(tab, "Silent error")
+  press(tab, "f")
+  report(tab, "Focus trap", note: "Tab goes round")
+  press(tab, "f")
+  report(tab, "Focus trap")
+  finish(tab)
+  tab
+}
+
+test "each finding gets its verdict, and the totals agree" {
+  set_time_limit(120s)
+  tab = mixed_audit()
+  expect tab.texts(css(".marks tbody tr")) == [
+    "Full name Missing label No barrier here",
+    "Staff number Silent error Right element, wrong defect",
+    "Pay with my salary Focus trap Tab goes round Credited",
+    "Pay by bank transfer Focus trap Already credited",
+  ]
+  expect tab.texts(css(".stats dd")) == ["1 of 3", "2", "5", "Not sent"]
+}
+
+test "the report says what the debrief does" {
+  set_time_limit(120s)
+  tab = mixed_audit()
+  tab.click("Download the report")
+  expect tab.downloads()[0].text() == """
+    Testing Without the Screen: First audit, form 6
+    You found 1 of 3 barriers
+    The claim: Not sent
+
+    Findings
+    1. Missing label: Full name (No barrier here)
+       Heard: Full name, edit, blank, required
+    2. Silent error: Staff number (Right element, wrong defect)
+       Heard: edit, blank, required
+    3. Focus trap: Pay with my salary (Credited)
+       Heard: Pay with my salary, toggle button, pressed
+       Note: Tab goes round
+    4. Focus trap: Pay by bank transfer (Already credited)
+       Heard: Pay by bank transfer, toggle button, not pressed
+
+    Planted barriers
+    - Missing label: Staff number (Missed)
+    - Focus trap: Payment switch (Found)
+    - Silent error: Date of expense (Missed)
+
+    """
+}
+
+test "a clean sweep needs every barrier and no false alarm" {
+  set_time_limit(120s)
+  is_careless = each(false, true)
+  tab = begin("First audit", 6)
+  if is_careless { report(tab, "Vague link") }
+  for (keys, defect) in [
+    ("f f", "Missing label"), ("h f", "Silent error"), ("shift+f", "Focus trap"),
+  ] {
+    press(tab, keys)
+    report(tab, defect)
+  }
+
+  finish(tab)
+  expect tab.is_visible("A clean sweep: all 3 barriers found") == not is_careless
+  expect tab.is_visible("You found all 3 barriers, with 1 false alarm") == is_careless
+}
+
+test "a debrief with nothing to list says so" {
+  tab = begin("Warm-up", 1)
+  finish(tab)
+  expect tab.is_visible("This form had no barriers") and tab.is_visible("You filed no findings.")
+}

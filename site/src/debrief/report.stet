@@ -1,0 +1,44 @@
+// The debrief as plain text, for a tester to keep or hand in.
+import ../rules/exercise { Exercise }
+import ../rules/findings { is_reported, score }
+import ../wording
+import ./lessons
+import ./marks { marked_findings }
+import ./summary
+
+pub fn report_text(title: Str, exercise: Exercise) -> Text {
+  """
+    Testing Without the Screen: {title}
+    {summary.headline(score(exercise.planted, exercise.findings))}
+    The claim: {summary.claim_outcome(exercise)}
+
+    Findings
+    {lines_or_none(finding_lines(exercise))}
+
+    Planted barriers
+    {lines_or_none(barrier_lines(exercise))}
+
+    """
+}
+
+fn finding_lines(exercise: Exercise) -> List<Text> {
+  var lines = List<Text>()
+  for finding in marked_findings(exercise) {
+    lines.push("{finding.number}. {finding.defect}: {finding.element} ({finding.verdict})")
+    lines.push("   Heard: {finding.heard}")
+    if not finding.note.is_empty() { lines.push("   Note: {finding.note}") }
+  }
+
+  lines
+}
+
+fn barrier_lines(exercise: Exercise) -> List<Text> {
+  exercise.planted.map(barrier => {
+    outcome = if is_reported(barrier, exercise.findings) { "Found" } else { "Missed" }
+    "- {wording.defect_title(barrier.defect)}: {lessons.place_of(barrier)} ({outcome})"
+  })
+}
+
+fn lines_or_none(lines: [Text]) -> Text {
+  if lines.is_empty() { "None" } else { lines.join("\n") }
+}
