@@ -1,8 +1,11 @@
 import ./audit/audit { Audit }
 import ./audit/controls
+import ./audit/voice { BrowserVoice, Voice }
 import ./briefing { Briefing }
 import ./debrief/debrief { Debrief }
 import ./session
+
+with Voice = BrowserVoice {}
 
 view Page() {
   live are_lights_on = session.run is some(run) and run.exercise.is_over

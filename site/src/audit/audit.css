@@ -37,6 +37,6 @@ header p { margin-right: auto; }
 
 @media (width < 46rem) {
   .audit { grid-template: "top" "task" "console" "findings" / minmax(0, 1fr); padding-inline: 0.75rem; }
-  h1 { font-size: 1rem; }
-  header p { font-size: 0.8rem; }
+  h1 { flex: 1; font-size: 1rem; }
+  header p { display: none; }
 }

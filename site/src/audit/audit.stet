@@ -7,6 +7,7 @@ import ./notebook { Notebook }
 import ./reader { Reader }
 import ./report_dialog { ReportDialog }
 import ./task { TaskCard }
+import ./voice { VoiceSwitch }
 import ./way_out { WayOut }
 import ../rules/barriers { Defect }
 
@@ -15,6 +16,7 @@ pub view Audit(run: Run) {
     <header>
       <h1>"Testing Without the Screen"</h1>
       <p class="muted">{wording.assignment_title(run.assignment)}</p>
+      <VoiceSwitch step={run.exercise.steps.size} heard={run.exercise.now().heard.text()}/>
       <Key
         id="way-out"
         class="primary"

@@ -1,0 +1,53 @@
+// Says the announcements aloud, for a tester who wants to look away altogether.
+import browser
+
+pub port Voice {
+  is_available() -> Bool
+  say(text: Str)
+  hush()
+}
+
+pub data BrowserVoice {}
+
+pub BrowserVoice is Voice {
+  fn is_available(self) -> Bool { window.supports("speechSynthesis") }
+
+  fn say(self, text: Str) {
+    utterance = SpeechSynthesisUtterance(text)
+    utterance.lang = "en-GB"
+    utterance.rate = 1.2
+    window.speech_synthesis.speak(utterance)
+  }
+
+  fn hush(self) { window.speech_synthesis.cancel() }
+}
+
+// `step` tells one announcement from the next, even if their words are the same.
+pub view VoiceSwitch(step: Int, heard: Text) {
+  var is_available = Voice.is_available()
+  var is_on = false
+
+  task speak {
+    run while @is_on
+    restart on step
+
+    // As in a real reader, a move cuts off whatever was being said.
+    Voice.hush()
+    Voice.say(heard)
+  }
+
+  if @is_available {
+    <label>
+      <input
+        type="checkbox"
+        role="switch"
+        checked={@is_on}
+        on.change={
+          @is_on = checked
+          Voice.hush()
+        }
+      />
+      "Speak aloud"
+    </label>
+  }
+}
