@@ -1,19 +1,58 @@
 // The page's state: the form that's being tested, and the exercise so far.
+import json { Json }
 import ./rules/barriers { FormNumber, Level, plant }
 import ./rules/exercise { Command, Exercise }
 
+const journal_key = "exercise"
+
 pub data Assignment { level: Level, number: FormNumber }
-pub data Run { assignment: Assignment, exercise: Exercise }
+Assignment is Json
+
+// Only the tester's commands are saved. A reload plays them again, so it's held to the same rules.
+data Journal { assignment: Assignment, commands: List<Command> }
+Journal is Json { is_saved = true }
+
+pub data Run { assignment: Assignment, commands: List<Command>, exercise: Exercise }
 
 // This is none at the briefing.
-pub var run: Run? = none
+pub var run: Run? = resume()
 
 pub fn start(assignment: Assignment) {
-  @run = Run { assignment, exercise: Exercise(plant(assignment.level, assignment.number)) }
+  @run = play(Journal { assignment, commands: [] })
+  save()
 }
 
 pub fn apply(command: Command) {
-  if edit @run is some(run) { run.exercise.apply(command) }
+  if edit @run is some(run) {
+    run.exercise.apply(command)
+    run.commands.push(command)
+  }
+
+  save()
 }
 
-pub fn go_to_briefing() { @run = none }
+pub fn go_to_briefing() {
+  @run = none
+  forget()
+}
+
+fn play(journal: Journal) -> Run {
+  var exercise = Exercise(plant(journal.assignment.level, journal.assignment.number))
+  for command in journal.commands { exercise.apply(command) }
+
+  Run { assignment: journal.assignment, commands: journal.commands, exercise }
+}
+
+fn resume() -> Run? {
+  saved = try Storage.get(:tab, journal_key)
+  play(try json.try_decode<Journal>(saved))
+}
+
+// The exercise goes on if it can't be saved, but a reload mustn't bring back an older stage of it.
+fn save() {
+  current = @run else return
+  journal = Journal { assignment: current.assignment, commands: current.commands }
+  if not Storage.set(:tab, journal_key, json.encode(journal)) { forget() }
+}
+
+fn forget() { _ = Storage.set(:tab, journal_key, none) }

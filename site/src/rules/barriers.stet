@@ -1,13 +1,16 @@
 // The defects that a form can have, and how they're planted in it.
+import json { Json }
 import random
 import ./parts { Part, Widget }
 
 pub type Defect = missing_label | silent_error | focus_trap | vague_link | fake_heading
+Defect is Json
 
 // A trap holds a whole widget, and is planted on that widget's first part.
 pub data Barrier { part: Part, defect: Defect }
 
 pub type Level = warm_up | first_audit | full_audit
+Level is Json
 
 // A level and a number always give the same form, so that a team can compare notes.
 pub type FormNumber = Int where 1 <= it <= 9999, "Use a number from 1 to 9999."

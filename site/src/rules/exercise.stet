@@ -1,4 +1,5 @@
 // One run through a form: where the tester has been, what they heard and what they reported.
+import json { Json }
 import ./barriers { Barrier, Defect }
 import ./exposure { expose }
 import ./findings { Finding }
@@ -9,6 +10,7 @@ import ./speech { Announcement, Node, announce }
 
 // These are the things that can be done in the reader. Each one gets one announcement.
 pub type Gesture = listen | move(Stride, Direction) | activate | type_in(Text) | lift
+Gesture is Json
 
 // A report names a step and not a part, since a step is all that the tester can point at.
 pub type Command =
@@ -16,6 +18,8 @@ pub type Command =
   | report(step: Int, defect: Defect, note: Text)
   | withdraw(finding: Int)
   | finish
+
+Command is Json
 
 // `part` and `form` are as the gesture left them. The debrief replays the run from these.
 pub data Step { gesture: Gesture, part: Part, form: Form, heard: Announcement }

@@ -1,12 +1,16 @@
 // Where the reader's cursor goes. Every move wraps around the form, so it always ends on a part,
 // and the reader never has to say anything but what that part is.
+import json { Json }
 import ./barriers { Barrier }
 import ./exposure { role_of }
 import ./form { Form }
 import ./parts { Part, Widget }
 
 pub type Stride = line | tab_stop | heading | field | link
+Stride is Json
+
 pub type Direction = forward | backward
+Direction is Json
 
 // Returns the widget that the part is in, if that's a trap.
 pub fn trap_around(planted: [Barrier], part: Part) -> Widget? {

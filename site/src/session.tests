@@ -1,0 +1,50 @@
+import test_tabs { css, open_blank_tab }
+import ./tester { begin, finish, heard, press, report }
+
+with test_tabs
+
+test "a reload keeps the place, the answers and the findings, and can't reopen a finished exercise" {
+  set_time_limit(120s)
+  tab = begin("First audit", 6)
+  press(tab, "f f enter 2 0 4 1 7 enter")
+  report(tab, "Missing label")
+  tab.reload()
+  expect heard(tab) == "edit, 20417, required" and tab.is_visible("Your findings (1)")
+  finish(tab)
+  tab.reload()
+  expect tab.is_visible("You found 1 of 3 barriers")
+  tab.click("Try another form")
+  tab.reload()
+  expect tab.is_visible("Start the exercise")
+}
+
+test "the way out works when nothing can be saved" {
+  tab = begin("First audit", 6)
+  tab.set_storage_full(true)
+  press(tab, "f f f")
+  finish(tab)
+  expect tab.is_visible("You found 0 of 3 barriers")
+  tab.reload()
+  expect tab.is_visible("Start the exercise")
+}
+
+test "a damaged journal leads to the briefing" {
+  tab = open_blank_tab()
+  tab.store(:tab, journal_key, `{"assignment": 7`)
+  tab.visit("/")
+  expect tab.is_visible("Start the exercise")
+}
+
+test "a very long exercise can be resumed and finished" {
+  set_time_limit(120s)
+  commands = List.filled(3000, Command.perform(:move(:line, :forward)))
+  journal = Journal { assignment: Assignment { level: :warm_up, number: 1 }, commands }
+  tab = open_blank_tab()
+  tab.store(:tab, journal_key, json.encode(journal))
+  tab.visit("/")
+
+  // That's 111 times round the 27 lines, and three more.
+  expect heard(tab) == "Your details, heading level 2" and tab.count(css(".line")) == 100
+  finish(tab)
+  expect tab.texts(css(".position")) == ["3001 of 3001"] and tab.count(css(".legs .leg")) == 27
+}
