@@ -4,7 +4,12 @@ import widgets/dialog { Dialog }
 import ./controls
 
 pub view WayOut() {
-  <Dialog aria-label="Way out" on.close={controls.close_dialog()}>
+  // The Escape that opened this may still be held, and its repeats mustn't close it again.
+  <Dialog
+    aria-label="Way out"
+    on.close={controls.close_dialog()}
+    on.keydown.escape={if event.repeat { event.prevent_default() }}
+  >
     <h2>"Way out"</h2>
     <div class="exits">
       <Exit icon={icons.play} title="Carry on" on.click={controls.close_dialog()}>

@@ -60,3 +60,27 @@ test "the next exercise starts afresh" {
   press(tab, "f")
   expect heard(tab) == "Full name, edit, blank, required"
 }
+
+test "the way out stays open while Escape is held" {
+  tab = begin("First audit", 6)
+  press(tab, "f f f")
+  tab.key_down("escape")
+  for _ in 0..3 { tab.key_repeat("escape") }
+  tab.key_up("escape")
+  expect tab.is_visible("Carry on")
+}
+
+test "the way out stays open after a double click" {
+  tab = begin("First audit", 6)
+  tab.double_click("Way out")
+  expect tab.is_visible("Carry on")
+}
+
+test "Escape backs out of a report in a trap, and works with the focus anywhere" {
+  tab = begin("First audit", 6)
+  press(tab, "f f f r escape escape")
+  choose(tab, "Carry on")
+  tab.click(css("#task-title"))
+  finish(tab)
+  expect tab.is_visible("You found 0 of 3 barriers")
+}
