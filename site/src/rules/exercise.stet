@@ -62,9 +62,18 @@ pub fn Exercise.apply(edit self, command: Command) {
     trap_around(@planted, @now().part) is none
   }
 
+  // A report is on file for the part that was heard at its step, and for the defect that was
+  // chosen.
+  claim if command is :report(step, defect, _) and 0 <= step < @steps.size and not @is_over {
+    any finding in @findings {
+      finding.part == @steps[step].part and finding.defect == defect
+    }
+  }
+
   // Once the answers have been shown, nothing can be added or taken back.
   claim if old @is_over { identical(self, old self) }
   claim identical(@planted, old @planted)
+  claim never panics
 
   if @is_over { return }
   match command {

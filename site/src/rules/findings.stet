@@ -66,6 +66,9 @@ pub data Score { found: Int, planted: Int, false_alarms: Int }
 
 pub fn score(planted: [Barrier], findings: [Finding]) -> Score {
   claim 0 <= result.found <= result.planted and result.planted == planted.size
+  claim (result.found == result.planted) == every barrier in planted {
+    any finding in findings { finding.subject() == barrier }
+  }
 
   Score {
     found: planted.count(barrier => is_reported(barrier, findings)),
