@@ -1,4 +1,5 @@
 // The screen on which the exercise is done.
+import ../rules/barriers { Defect }
 import ../session { Run }
 import ../wording
 import ./controls
@@ -9,7 +10,6 @@ import ./report_dialog { ReportDialog }
 import ./task { TaskCard }
 import ./voice { VoiceSwitch }
 import ./way_out { WayOut }
-import ../rules/barriers { Defect }
 
 pub view Audit(run: Run) {
   <main class="audit">

@@ -65,16 +65,14 @@ fn intent_of(keys: Str) -> Intent? {
 
 pub fn perform(gesture: Gesture) {
   node = session.run?.exercise.node() else return
-  if gesture != :activate or node.role != :text_field {
-    stop_typing()
-    session.apply(:perform(gesture))
-  } else if @draft is none {
-    @draft = node.state.value
+  if gesture == :activate and node.role == :text_field {
+    if @draft is none { @draft = node.state.value } else { stop_typing() }
   } else {
     stop_typing()
+    session.apply(:perform(gesture))
   }
 
-  close_dialog(focus: if @draft is none { "reader" } else { "draft" })
+  Window.focus(if @draft is none { "reader" } else { "draft" })
 }
 
 pub fn set_draft(text: Str) { @draft = text }
@@ -102,6 +100,11 @@ pub fn report_here() {
 pub fn file_finding(step: Int, defect: Defect, note: Str) {
   session.apply(:report(step, defect, note))
   close_dialog()
+}
+
+pub fn lift() {
+  close_dialog()
+  perform(:lift)
 }
 
 pub fn finish() {

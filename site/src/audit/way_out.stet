@@ -15,11 +15,7 @@ pub view WayOut() {
       <Exit icon={icons.play} title="Carry on" on.click={controls.close_dialog()}>
         "Go back to where you were."
       </Exit>
-      <Exit
-        icon={icons.life_buoy}
-        title="Lift me past this spot"
-        on.click={controls.perform(:lift)}
-      >
+      <Exit icon={icons.life_buoy} title="Lift me past this spot" on.click={controls.lift()}>
         "If you're stuck, go on from just beyond it. It costs you nothing."
       </Exit>
       <Exit
