@@ -122,3 +122,10 @@ test "random use doesn't break the page" {
   set_time_limit(120s)
   begin("Full audit", 2).run_random_steps(80)
 }
+
+test "the tester is shown the papers, and what this level may hide" {
+  tab = begin("First audit", 3)
+  expect tab.texts(css(".paper span, .paper strong"))
+    == ["Robin Okafor", "Staff no. LF-20417", "York to Durham, return", "4 January 2027", "£48.60"]
+  expect tab.texts(css(".notebook dt")) == ["Missing label", "Silent error", "Focus trap"]
+}

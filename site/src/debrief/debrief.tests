@@ -68,3 +68,9 @@ test "jumping to the last step during a replay ends it" {
   wait(2s)
   expect tab.texts(css(".position")) == ["4 of 4"] and tab.is_enabled("Replay")
 }
+
+test "a vague link is drawn with the words that it really had" {
+  tab = begin("Full audit", 2)
+  finish(tab)
+  expect tab.texts(css(".form .underlined")) == ["Read the expenses policy", "Click here"]
+}

@@ -20,6 +20,7 @@ test "the route has a leg for each different move, and a stop for each part" {
 
   // The lift runs from the edge of "Pay by bank transfer" to the end of "The expense".
   expect tab.attribute(css(".legs .carried"), "d") == "M 382 321 Q 297 423 170 385"
+  expect tab.count(css(".stop[cx='170'][cy='385']")) == 1
 
   // Only the leg from the trap's first button to its second was taken twice.
   expect tab.attribute(css(".legs [stroke-width='3']"), "d") == "M 200 321 Q 291 251 382 321"
