@@ -35,6 +35,15 @@ test "a finding can't be filed twice, until it's withdrawn" {
   expect tab.texts(css(".notebook li strong")) == ["Focus trap", "Vague link"]
 }
 
+test "the finding that's withdrawn is the one that was asked for" {
+  tab = begin("First audit", 6)
+  for defect in ["Vague link", "Focus trap", "Silent error"] { report(tab, defect) }
+  tab.click("Withdraw finding 2, Focus trap")
+  expect tab.texts(css(".notebook li strong")) == ["Vague link", "Silent error"]
+  tab.reload()
+  expect tab.texts(css(".notebook li strong")) == ["Vague link", "Silent error"]
+}
+
 test "a double click withdraws one finding" {
   tab = begin("First audit", 6)
   report(tab, "Vague link")

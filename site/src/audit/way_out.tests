@@ -1,5 +1,5 @@
 import test_tabs { css }
-import ../tester { begin, choose, finish, heard, press }
+import ../tester { begin, choose, finish, heard, press, report }
 
 with test_tabs
 
@@ -26,6 +26,17 @@ test "a lift goes on from beyond the trap" {
   expect heard(tab) == "The expense, heading level 2"
   press(tab, "tab")
   expect heard(tab) == "Date of expense, edit, blank, required"
+}
+
+test "a trap that's reported before a lift still earns its credit" {
+  tab = begin("First audit", 6)
+  press(tab, "f f f")
+  report(tab, "Focus trap")
+  press(tab, "escape")
+  choose(tab, "Lift me past this spot")
+  expect tab.is_visible("Your findings (1)")
+  finish(tab)
+  expect tab.is_visible("You found 1 of 3 barriers")
 }
 
 test "Escape works while typing, and carrying on loses nothing" {

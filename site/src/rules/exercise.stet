@@ -35,6 +35,18 @@ pub type Exercise {
   claim every step in @steps {
     step.heard == announce(expose(step.form, @planted, step.part))
   }
+  // No part is on file twice for the same defect.
+  claim every later in 0..@findings.size {
+    every earlier in 0..later {
+      @findings[earlier].part != @findings[later].part
+        or @findings[earlier].defect != @findings[later].defect
+    }
+  }
+  // Once the answers have been shown, nothing can be added or taken back.
+  claim every pub method {
+    if old @is_over { identical(self, old self) }
+  }
+  claim every method { identical(@planted, old @planted) }
 
 pub fn Exercise.new(take planted: List<Barrier>) -> Exercise {
   claim result.planted == planted and result.findings.is_empty() and not result.is_over
@@ -57,23 +69,52 @@ pub fn Exercise.apply(edit self, command: Command) {
     @is_over and identical(@findings, old @findings) and identical(@steps, old @steps)
   }
 
-  // A lift never leaves the tester in a trap.
-  claim if command == :perform(:lift) and not @is_over {
-    trap_around(@planted, @now().part) is none
+  // Nothing else ends the exercise.
+  claim if command != :finish { @is_over == old @is_over }
+
+  // A gesture adds one step to the route, and costs no finding.
+  claim if command is :perform(gesture) and not old @is_over {
+    identical(@steps, old @steps + [step_after(old @now(), @planted, gesture)])
+      and identical(@findings, old @findings)
+  }
+
+  // Nothing else changes the route, so nor does it move the cursor or change the form.
+  claim if command is not :perform(_) { identical(@steps, old @steps) }
+
+  // After a lift, the exercise goes on outside any trap.
+  claim if command == :perform(:lift) and not old @is_over {
+    not @is_over and trap_around(@planted, @now().part) is none
   }
 
   // A report is on file for the part that was heard at its step, and for the defect that was
   // chosen.
-  claim if command is :report(step, defect, _) and 0 <= step < @steps.size and not @is_over {
+  claim if command is :report(step, defect, _) and 0 <= step < @steps.size and not old @is_over {
     any finding in @findings {
       finding.part == @steps[step].part and finding.defect == defect
     }
   }
 
-  // Once the answers have been shown, nothing can be added or taken back.
-  claim if old @is_over { identical(self, old self) }
-  claim identical(@planted, old @planted)
+  // It adds only its own finding, and none if that's on file already or there's no such step.
+  claim if command is :report(at, defect, note) and not old @is_over {
+    if @steps.get(at) is some(step) and not old @has_reported(at, defect) {
+      own = Finding { part: step.part, defect, heard: step.heard.text(), note: note.trim() }
+      identical(@findings, old @findings + [own])
+    } else {
+      identical(@findings, old @findings)
+    }
+  }
+
+  // A withdrawal takes out the finding that was asked for, and leaves the rest in order.
+  claim if command is :withdraw(at) and not old @is_over {
+    if 0 <= at < old @findings.size {
+      identical(@findings, (old @findings)[..at] + (old @findings)[at + 1..])
+    } else {
+      identical(@findings, old @findings)
+    }
+  }
+
   claim never panics
+  claim terminates
 
   if @is_over { return }
   match command {
@@ -86,6 +127,11 @@ pub fn Exercise.apply(edit self, command: Command) {
 
 // This compares only what the tester did, so that refusing a duplicate gives nothing away.
 pub fn Exercise.has_reported(self, step: Int, defect: Defect) -> Bool {
+  claim result
+    == (0 <= step < @steps.size and any finding in @findings {
+      finding.part == @steps[step].part and finding.defect == defect
+    })
+
   part = @steps.get(step)?.part else return false
   @findings.any(finding => finding.part == part and finding.defect == defect)
 }
