@@ -35,6 +35,8 @@ pub type Exercise {
   claim every step in @steps {
     step.heard == announce(expose(step.form, @planted, step.part))
   }
+  // The cursor is only ever on a part that's showing, so nobody hears of a claim that wasn't sent.
+  claim every step in @steps { step.part != :confirmation or step.form.is_confirmed }
   // No part is on file twice for the same defect.
   claim every later in 0..@findings.size {
     every earlier in 0..later {
@@ -55,7 +57,11 @@ pub fn Exercise.new(take planted: List<Barrier>) -> Exercise {
   Exercise { planted, steps: [first] }
 }
 
-pub fn Exercise.now(self) -> read Step { @steps[@steps.size - 1] }
+pub fn Exercise.now(self) -> read Step {
+  claim @steps.last() == result
+
+  @steps[@steps.size - 1]
+}
 
 // This is all that the page may know about the cursor's part while the form is hidden.
 pub fn Exercise.node(self) -> Node { expose(@now().form, @planted, @now().part) }
@@ -143,6 +149,24 @@ fn Exercise.report(edit self, at: Int, defect: Defect, note: Str) {
 }
 
 fn step_after(previous: Step, planted: [Barrier], gesture: Gesture) -> Step {
+  claim result.gesture == gesture
+
+  // Only typing and activating change the form, so a lift costs no answer.
+  claim if gesture is :listen | :move(_, _) | :lift { identical(result.form, previous.form) }
+
+  // Those two change no answer but the one at the cursor.
+  claim every other: Part {
+    other == previous.part or result.form.answer(other) == previous.form.answer(other)
+  }
+
+  claim result.part == match gesture {
+    :move(stride, direction) =>
+      destination(previous.form, planted, previous.part, stride, direction)
+    :lift => landing_after(previous.part)
+    :activate if previous.part == :send => focus_after_sending(result.form, planted)
+    else => previous.part
+  }
+
   var form = previous.form, part = previous.part
   match gesture {
     :listen => {}
@@ -160,6 +184,18 @@ fn step_after(previous: Step, planted: [Barrier], gesture: Gesture) -> Step {
 
 // A silent error doesn't draw the focus, so if it's the only one, the button seems to do nothing.
 fn focus_after_sending(form: Form, planted: [Barrier]) -> Part {
+  claim (result == :confirmation) == form.is_confirmed
+  claim result is :send | :confirmation
+    or not planted.has(Barrier { part: result, defect: :silent_error })
+
+  // A refused claim goes to the first error that can be heard.
+  claim result is :send | :confirmation or form.visible_error(result) is not none
+  claim every part: Part {
+    if not form.is_confirmed and expose(form, planted, part).state.error is not none {
+      Int(result) <= Int(part)
+    }
+  }
+
   if form.is_confirmed { return :confirmation }
   Part.all.first_where(part => expose(form, planted, part).state.error is not none) else :send
 }

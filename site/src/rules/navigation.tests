@@ -26,6 +26,21 @@ test "each stride stops at its own kind of part, and wraps around" {
   expect walk([], :full_name, :heading, :backward, 3) == [:details_heading, :title, :send_heading]
 }
 
+// The claims about moves take these stops as given.
+test "a round of the form meets each heading, field and tab stop" {
+  expect walk([], :title, :heading, :forward, 5)
+    == [:details_heading, :expense_heading, :receipt_heading, :send_heading, :title]
+
+  tab_stops: List<Part> = [
+    :policy_link, :full_name, :staff_number, :pay_with_salary, :pay_by_transfer, :date, :category,
+    :amount, :pounds, :euros, :dollars, :receipt, :lost_receipt_link, :updates_by_email,
+    :updates_by_text, :no_updates, :declaration, :send,
+  ]
+  expect walk([], :send, :tab_stop, :forward, 18) == tab_stops
+  expect walk([], :send, :field, :forward, 16)
+    == tab_stops.filter(part => part is not :policy_link | :lost_receipt_link)
+}
+
 test "the confirmation can't be reached before the claim is sent" {
   expect walk([], :send, :line, :forward, 1) == [:title]
 }
