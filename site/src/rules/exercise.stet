@@ -64,7 +64,11 @@ pub fn Exercise.now(self) -> read Step {
 }
 
 // This is all that the page may know about the cursor's part while the form is hidden.
-pub fn Exercise.node(self) -> Node { expose(@now().form, @planted, @now().part) }
+pub fn Exercise.node(self) -> Node {
+  claim announce(result) == @now().heard
+
+  expose(@now().form, @planted, @now().part)
+}
 
 // Returns the form as it was when it was last accepted.
 pub fn Exercise.sent_form(self) -> Form? { @steps.last_where(step => step.form.is_confirmed)?.form }

@@ -11,6 +11,7 @@ pub fn expose(form: Form, planted: [Barrier], part: Part) -> Node {
   claim if planted.has(Barrier { part, defect: :missing_label }) { result.name == "" }
   claim if planted.has(Barrier { part, defect: :silent_error }) { result.state.error is none }
   claim if planted.has(Barrier { part, defect: :fake_heading }) { result.role == :text }
+  claim if planted.has(Barrier { part, defect: :vague_link }) { result.name != part.label }
 
   // A part that has no barrier hides nothing.
   claim if every barrier in planted { barrier.part != part } {
@@ -55,4 +56,23 @@ pub proof fn nothing_else_is_heard(a: Form, b: Form, planted: [Barrier], part: P
   require a.visible_error(part) == b.visible_error(part)
     or planted.has(Barrier { part, defect: :silent_error })
   claim announce(expose(a, planted, part)) == announce(expose(b, planted, part))
+}
+
+// A part sounds the same whatever is planted on other parts, and whether or not it's in a trap.
+pub proof fn no_other_barrier_is_heard(form: Form, a: [Barrier], b: [Barrier], part: Part) {
+  require every defect: Defect {
+    defect == :focus_trap or a.has(Barrier { part, defect }) == b.has(Barrier { part, defect })
+  }
+
+  claim announce(expose(form, a, part)) == announce(expose(form, b, part))
+}
+
+// Two questions of one kind that have lost their labels can be told apart only by their state.
+pub proof fn unlabeled_questions_sound_alike(form: Form, planted: [Barrier], a: Part, b: Part) {
+  require every barrier in planted { barrier.defect.suits(barrier.part) }
+  require planted.has(Barrier { part: a, defect: :missing_label })
+  require planted.has(Barrier { part: b, defect: :missing_label })
+  require a.is_question() and a.role == b.role
+  require form.answer(a) == form.answer(b) and form.visible_error(a) == form.visible_error(b)
+  claim announce(expose(form, planted, a)) == announce(expose(form, planted, b))
 }

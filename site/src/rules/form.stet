@@ -32,6 +32,9 @@ pub fn Form.shows(self, part: Part) -> Bool { part != :confirmation or @is_confi
 
 // The message that's printed in red under a question.
 pub fn Form.visible_error(self, part: Part) -> Text? {
+  // It's about that question's own answer, and no other.
+  claim result is none or result == problem_with(part, @answer(part))
+
   if @validated.has(part) { problem_with(part, @answer(part)) } else { none }
 }
 
@@ -76,6 +79,10 @@ fn category_after(current: Str) -> Text {
 
 // No message names its question, since that would give a missing label away.
 fn problem_with(part: Part, answer: Str) -> Text? {
+  claim if result is some(message) {
+    every other: Part { not message.contains(other.label) }
+  }
+
   match part {
     :full_name if answer.is_empty() => "Tell us who you are"
     :staff_number if answer.size != 5 or not is_digits(answer) => "Use exactly five digits"
