@@ -36,7 +36,16 @@ pub fn Defect.suits(self, part: Part) -> Bool {
   }
 }
 
+// No barrier shares its part with another, which could mask it or double its credit.
+pub spec fn are_apart(barriers: [Barrier]) -> Bool {
+  every part: Part { barriers.count(barrier => barrier.part == part) <= 1 }
+}
+
 pub fn plant(level: Level, number: FormNumber) -> List<Barrier> {
+  claim is_permutation(result.map(barrier => barrier.defect), level.defects())
+  claim every barrier in result { barrier.defect.suits(barrier.part) }
+  claim are_apart(result)
+
   var rng = random.stream(number, Int(level))
   var planted = List<Barrier>()
   for defect in level.defects() {

@@ -22,3 +22,23 @@ test "every place for a barrier gets used by some form" {
   // There are seven questions, three formatted fields, three widgets, two links and four sections.
   expect seen.size == 7 + 3 + 3 + 2 + 4
 }
+
+// The claims on `plant` say nothing of a call that runs out of room.
+test "there's room for the barriers on every form" {
+  for level in Level.all {
+    for number in 1..=9999 { expect plant(level, number).size == level.defects().size }
+  }
+}
+
+// Teams share these numbers, and a saved exercise is played again on the form that its number
+// gives.
+test "a form number keeps its barriers" {
+  expect plant(:full_audit, 2).map(barrier => (barrier.part, barrier.defect)) == [
+    (:full_name, :missing_label),
+    (:staff_number, :silent_error),
+    (:date, :missing_label),
+    (:pounds, :focus_trap),
+    (:lost_receipt_link, :vague_link),
+    (:send_heading, :fake_heading),
+  ]
+}
