@@ -41,6 +41,11 @@ pub fn fill_claim(tab: BrowserTab, date: Str) {
 
 pub fn choose(tab: BrowserTab, title: Str) { tab.click(css(".choice strong", text: title)) }
 
+pub fn lift(tab: BrowserTab) {
+  tab.press("escape")
+  choose(tab, "Lift me past this spot")
+}
+
 pub fn finish(tab: BrowserTab) {
   tab.press("escape")
   choose(tab, "Finish and turn the lights on")

@@ -56,6 +56,7 @@ test "an earlier line can be reported from the transcript" {
   tab = begin("First audit", 6)
   press(tab, "f f f")
   tab.click("Report line 3")
+  expect tab.texts(css("dialog .quote")) == ["edit, blank, required"]
   choose(tab, "Missing label")
   tab.click("File the finding")
   finish(tab)

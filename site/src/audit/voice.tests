@@ -1,9 +1,9 @@
 import test_tabs
 import ../tester { begin, press }
 
-type FakeVoice { is_installed: Bool = true }
+pub data FakeVoice { is_installed: Bool = true }
 
-FakeVoice is Voice {
+pub FakeVoice is Voice {
   fn is_available(self) -> Bool { @is_installed }
   fn say(self, _text: Str) {}
   fn hush(self) {}

@@ -1,5 +1,5 @@
 import test_tabs { css }
-import ../tester { begin, choose, finish, heard, press, report }
+import ../tester { begin, choose, finish, heard, lift, press, report }
 
 with test_tabs
 
@@ -32,8 +32,7 @@ test "a trap that's reported before a lift still earns its credit" {
   tab = begin("First audit", 6)
   press(tab, "f f f")
   report(tab, "Focus trap")
-  press(tab, "escape")
-  choose(tab, "Lift me past this spot")
+  lift(tab)
   expect tab.is_visible("Your findings (1)")
   finish(tab)
   expect tab.is_visible("You found 1 of 3 barriers")
