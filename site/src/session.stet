@@ -1,6 +1,7 @@
 // The page's state: the form that's being tested, and the exercise so far.
 import json { Json }
-import ./rules/barriers { FormNumber, Level, plant }
+import ./rules/barriers { Defect, FormNumber, Level, plant }
+import ./rules/earshot { Earshot, earshot_of }
 import ./rules/exercise { Command, Exercise }
 
 const journal_key = "exercise"
@@ -14,8 +15,27 @@ Journal is Json { is_saved = true }
 
 pub data Run { assignment: Assignment, commands: List<Command>, exercise: Exercise }
 
-// This is none at the briefing.
-pub var run: Run? = resume()
+pub type Stage = briefing | audit(Assignment, Earshot) | debrief(Run)
+
+// This is none at the briefing. It holds the hidden form, so other files see only `stage`.
+var run: Run? = resume()
+pub live stage = stage_of(@run)
+
+fn stage_of(current: Run?) -> Stage {
+  // No view is given an exercise that's still under way.
+  claim if result is :debrief(shown) { shown.exercise.is_over }
+  claim if current is some(played) and played.exercise.is_over { result is :debrief(_) }
+
+  match current {
+    none => :briefing
+    some(played) if played.exercise.is_over => :debrief(played)
+    some(played) => :audit(played.assignment, earshot_of(played.exercise))
+  }
+}
+
+pub fn has_reported(step: Int, defect: Defect) -> Bool {
+  @run is some(run) and run.exercise.has_reported(step, defect)
+}
 
 pub fn start(assignment: Assignment) {
   @run = play(Journal { assignment, commands: [] })

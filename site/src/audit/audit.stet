@@ -1,6 +1,7 @@
 // The screen on which the exercise is done.
 import ../rules/barriers { Defect }
-import ../session { Run }
+import ../rules/earshot { Earshot }
+import ../session { Assignment }
 import ../wording
 import ./controls
 import ./keypad { Key, Keypad }
@@ -11,12 +12,14 @@ import ./task { TaskCard }
 import ./voice { VoiceSwitch }
 import ./way_out { WayOut }
 
-pub view Audit(run: Run) {
+pub view Audit(assignment: Assignment, earshot: Earshot) {
+  live latest = earshot.transcript.size - 1
+
   <main class="audit">
     <header>
       <h1>"Testing Without the Screen"</h1>
-      <p class="muted">{wording.assignment_title(run.assignment)}</p>
-      <VoiceSwitch step={run.exercise.steps.size} heard={run.exercise.now().heard.text()}/>
+      <p class="muted">{wording.assignment_title(assignment)}</p>
+      <VoiceSwitch step={@latest} heard={earshot.transcript[@latest].text()}/>
       <Key
         id="way-out"
         class="primary"
@@ -25,21 +28,18 @@ pub view Audit(run: Run) {
         on.click={controls.open_dialog(:way_out)}
       />
     </header>
-    <TaskCard is_sent={run.exercise.sent_form() is not none}/>
+    <TaskCard is_sent={earshot.is_sent}/>
     <div class="console">
-      <Reader
-        transcript={run.exercise.steps.map(step => step.heard)}
-        role={run.exercise.node().role}
-      />
+      <Reader transcript={earshot.transcript} role={earshot.node.role}/>
       <Keypad/>
     </div>
-    <Notebook findings={run.exercise.findings} suspects={run.assignment.level.defects()}/>
+    <Notebook findings={earshot.findings} suspects={assignment.level.defects()}/>
     if controls.dialog is some(:way_out) { <WayOut/> }
     if controls.dialog is some(:report(step)) {
       <ReportDialog
         step={step}
-        heard={run.exercise.steps[step].heard.text()}
-        already_filed={Defect.all.filter(defect => run.exercise.has_reported(step, defect))}
+        heard={earshot.transcript[step].text()}
+        already_filed={Defect.all.filter(defect => session.has_reported(step, defect))}
       />
     }
   </main>

@@ -1,6 +1,7 @@
 // Turns the tester's keys and clicks into commands.
 import widgets/shortcuts { Keys }
 import ../rules/barriers { Defect }
+import ../rules/earshot { Earshot }
 import ../rules/exercise { Gesture }
 import ../rules/navigation { Direction, Stride }
 import ../session
@@ -29,7 +30,7 @@ const keys_while_typing: List<Text> = ["tab", "shift+tab", "enter", "up", "down"
 pub var draft: Text? = none
 pub var dialog: OpenDialog? = none
 
-live is_under_way = session.run is some(run) and not run.exercise.is_over
+live is_under_way = session.stage is :audit(_, _)
 
 // Handles a key that's pressed anywhere on the page.
 pub fn press(event: KeyEvent, is_in_reader: Bool = false) {
@@ -64,7 +65,7 @@ fn intent_of(keys: Str) -> Intent? {
 }
 
 pub fn perform(gesture: Gesture) {
-  node = session.run?.exercise.node() else return
+  :audit(_, Earshot { node, .. }) = session.stage else return
   if gesture == :activate and node.role == :text_field {
     if @draft is none { @draft = node.state.value } else { stop_typing() }
   } else {
@@ -94,7 +95,7 @@ pub fn close_dialog(focus: Str = "reader") {
 
 pub fn report_here() {
   stop_typing()
-  if session.run is some(run) { open_dialog(:report(run.exercise.steps.size - 1)) }
+  if session.stage is :audit(_, earshot) { open_dialog(:report(earshot.transcript.size - 1)) }
 }
 
 pub fn file_finding(step: Int, defect: Defect, note: Str) {

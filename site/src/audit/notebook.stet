@@ -1,11 +1,11 @@
 // The findings that have been filed so far. Whether they're right is kept for the debrief.
 import icons { Icon }
 import ../rules/barriers { Defect }
-import ../rules/findings { Finding }
+import ../rules/earshot { Filed }
 import ../session
 import ../wording
 
-pub view Notebook(findings: List<Finding>, suspects: List<Defect>) {
+pub view Notebook(findings: List<Filed>, suspects: List<Defect>) {
   <section class="notebook" aria-labelledby="notebook-title" tabindex="-1">
     <h2 id="notebook-title" aria-live="polite" aria-atomic="true">
       "Your findings ({findings.size})"
@@ -14,7 +14,7 @@ pub view Notebook(findings: List<Finding>, suspects: List<Defect>) {
       <p class="muted">"When something gets in your way, press " <kbd>"R"</kbd> " to report it."</p>
     }
     <ul>
-      for at, finding in findings key (finding.part, finding.defect) {
+      for at, finding in findings key (finding.step, finding.defect) {
         title = wording.defect_title(finding.defect)
         <li>
           <strong>{title}</strong>

@@ -37,6 +37,12 @@ pub type Exercise {
   }
   // The cursor is only ever on a part that's showing, so nobody hears of a claim that wasn't sent.
   claim every step in @steps { step.part != :confirmation or step.form.is_confirmed }
+  // A finding is about the part at one of the steps, and quotes just what was heard there.
+  claim every finding in @findings {
+    @steps.get(finding.step) is some(step)
+      and finding.part == step.part
+      and finding.heard == step.heard.text()
+  }
   // No part is on file twice for the same defect.
   claim every later in 0..@findings.size {
     every earlier in 0..later {
@@ -107,7 +113,14 @@ pub fn Exercise.apply(edit self, command: Command) {
   // It adds only its own finding, and none if that's on file already or there's no such step.
   claim if command is :report(at, defect, note) and not old @is_over {
     if @steps.get(at) is some(step) and not old @has_reported(at, defect) {
-      own = Finding { part: step.part, defect, heard: step.heard.text(), note: note.trim() }
+      own = Finding {
+        part: step.part,
+        defect,
+        step: at,
+        heard: step.heard.text(),
+        note: note.trim(),
+      }
+
       identical(@findings, old @findings + [own])
     } else {
       identical(@findings, old @findings)
@@ -149,7 +162,13 @@ pub fn Exercise.has_reported(self, step: Int, defect: Defect) -> Bool {
 fn Exercise.report(edit self, at: Int, defect: Defect, note: Str) {
   step = @steps.get(at) else return
   if @has_reported(at, defect) { return }
-  @findings.push(Finding { part: step.part, defect, heard: step.heard.text(), note: note.trim() })
+  @findings.push(Finding {
+    part: step.part,
+    defect,
+    step: at,
+    heard: step.heard.text(),
+    note: note.trim(),
+  })
 }
 
 fn step_after(previous: Step, planted: [Barrier], gesture: Gesture) -> Step {
