@@ -1,6 +1,8 @@
 import ./audit/audit { Audit }
 import ./audit/controls
+import ./audit/notebook
 import ./audit/voice { BrowserVoice, Voice }
+import ./audit/way_out
 import ./briefing { Briefing }
 import ./debrief/debrief { Debrief }
 import ./rules/barriers
@@ -10,6 +12,20 @@ with Voice = BrowserVoice {}
 
 // No view works the barriers out again from the form's number.
 claim never uses barriers.plant except [session.play]
+
+// Only the way out can end an exercise, and nothing throws one away before its debrief.
+claim never uses controls.finish except [way_out.WayOut]
+claim never uses session.start except [Briefing]
+claim never uses session.go_to_briefing except [Debrief]
+
+// Each of these has a claim about the commands that it gives.
+claim never uses session.apply except [
+  controls.perform,
+  controls.stop_typing,
+  controls.file_finding,
+  controls.finish,
+  notebook.Notebook,
+]
 
 view Page() {
   live are_lights_on = session.stage is :debrief(_)

@@ -65,6 +65,10 @@ fn intent_of(keys: Str) -> Intent? {
 }
 
 pub fn perform(gesture: Gesture) {
+  claim before session.apply(command) {
+    command == :perform(gesture) or command is :perform(:type_in(_))
+  }
+
   :audit(_, Earshot { node, .. }) = session.stage else return
   if gesture == :activate and node.role == :text_field {
     if @draft is none { @draft = node.state.value } else { stop_typing() }
@@ -80,6 +84,8 @@ pub fn set_draft(text: Str) { @draft = text }
 
 // As in a real form, what was typed stays in the field however the tester leaves it.
 fn stop_typing() {
+  claim before session.apply(command) { command is :perform(:type_in(_)) }
+
   if @draft.take() is some(text) { session.apply(:perform(:type_in(text))) }
 }
 
@@ -99,16 +105,22 @@ pub fn report_here() {
 }
 
 pub fn file_finding(step: Int, defect: Defect, note: Str) {
+  claim before session.apply(command) { command == :report(step, defect, note) }
+
   session.apply(:report(step, defect, note))
   close_dialog()
 }
 
 pub fn lift() {
+  claim before session.apply(command) { command is :perform(:lift | :type_in(_)) }
+
   close_dialog()
   perform(:lift)
 }
 
 pub fn finish() {
+  claim session.apply(:finish) called
+
   @dialog = none
   session.apply(:finish)
 }

@@ -6,6 +6,8 @@ import ../session
 import ../wording
 
 pub view Notebook(findings: List<Filed>, suspects: List<Defect>) {
+  claim before session.apply(command) { command is :withdraw(_) }
+
   <section class="notebook" aria-labelledby="notebook-title" tabindex="-1">
     <h2 id="notebook-title" aria-live="polite" aria-atomic="true">
       "Your findings ({findings.size})"

@@ -38,6 +38,25 @@ test "a trap that's reported before a lift still earns its credit" {
   expect tab.is_visible("You found 1 of 3 barriers")
 }
 
+test "the keyboard alone gets a lift from each trap, and finishes from inside it" {
+  set_time_limit(120s)
+  (number, way_in, last_button, beyond) = each(
+    (3, "h shift+tab", "Pay by bank transfer", "The expense"),
+    (2, "h h h shift+tab", "Dollars", "Proof of purchase"),
+    (1, "up up up", "No updates", "This expense was for work"),
+  )
+  tab = begin("Full audit", number)
+  press(tab, "{way_in} h k")
+  expect tab.texts(css(".piece.name")) == [last_button]
+  report(tab, "Focus trap")
+  press(tab, "escape tab enter")
+  expect tab.texts(css(".piece.name")) == [beyond]
+  press(tab, "up h")
+  expect tab.texts(css(".piece.name")) == [last_button]
+  press(tab, "escape tab tab tab enter")
+  expect tab.is_visible("You found 1 of 6 barriers")
+}
+
 test "Escape works while typing, and carrying on loses nothing" {
   tab = begin("First audit", 6)
   press(tab, "f enter r o escape h")
