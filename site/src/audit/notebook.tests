@@ -62,3 +62,27 @@ test "an earlier line can be reported from the transcript" {
   finish(tab)
   expect tab.is_visible("You found 1 of 3 barriers")
 }
+
+test "a line is reported by its own number once the oldest are no longer drawn" {
+  set_time_limit(120s)
+  tab = begin("First audit", 6)
+  for _ in 0..100 { press(tab, "s") }
+  press(tab, "f f f")
+  expect tab.count(css(".line")) == 100
+  tab.click("Report line 103")
+  choose(tab, "Missing label")
+  tab.click("File the finding")
+  finish(tab)
+  expect tab.is_visible("You found 1 of 3 barriers")
+}
+
+test "a report that's begun while typing is about that field" {
+  tab = begin("First audit", 6)
+  press(tab, "h h f enter 4")
+  tab.click("Report a barrier")
+  choose(tab, "Silent error")
+  tab.click("File the finding")
+  expect tab.texts(css(".notebook .heard")) == ["Date of expense, edit, 4, required"]
+  finish(tab)
+  expect tab.is_visible("You found 1 of 3 barriers")
+}
