@@ -48,3 +48,27 @@ test "a very long exercise can be resumed and finished" {
   finish(tab)
   expect tab.texts(css(".position")) == ["3001 of 3001"] and tab.count(css(".legs .leg")) == 27
 }
+
+test "every finding of a long list can be reached in the debrief" {
+  set_time_limit(120s)
+
+  // This reports all 27 lines, with a lift out of the trap that ends at the 25th.
+  down = Command.perform(:move(:line, :forward))
+  var commands = List.filled(24, down) + [Command.perform(:lift), down]
+  for step in 0..=26 { commands.push(:report(step, :vague_link, "")) }
+  commands.push(:finish)
+  journal = Journal { assignment: Assignment { level: :full_audit, number: 1 }, commands }
+  tab = open_blank_tab()
+  tab.store(:tab, journal_key, json.encode(journal))
+  tab.visit("/")
+  expect tab.texts(css(".stats dd")) == ["1 of 6", "26", "27", "Not sent"]
+
+  var rows = tab.texts(css(".marks tbody tr"))
+  while tab.is_enabled("Next page") {
+    tab.click("Next page")
+    rows += tab.texts(css(".marks tbody tr"))
+  }
+
+  expect rows.size == 27 and rows[2] == "Read the expenses policy Vague link Credited"
+  expect rows[26] == "Send claim Vague link No barrier here"
+}

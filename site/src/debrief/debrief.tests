@@ -1,5 +1,5 @@
 import test_tabs { css, wait }
-import ../tester { begin, fill_claim, finish, press, report }
+import ../tester { begin, fill, fill_claim, finish, press, report }
 
 with test_tabs
 
@@ -12,6 +12,18 @@ test "the debrief says what became of the claim" {
   tab = begin("First audit", 3)
   fill_claim(tab, date)
   press(tab, "enter")
+  finish(tab)
+  expect tab.texts(css(".outcome")) == [outcome]
+}
+
+test "a claim that's changed counts as it was last sent" {
+  set_time_limit(120s)
+  (last_key, outcome) = each(("enter", "Sent correctly"), ("s", "Sent with the wrong date"))
+  tab = begin("First audit", 3)
+  fill_claim(tab, "01/04/2027")
+  press(tab, "enter h h h f")
+  fill(tab, "04/01/2027")
+  press(tab, "shift+h shift+h shift+f {last_key}")
   finish(tab)
   expect tab.texts(css(".outcome")) == [outcome]
 }

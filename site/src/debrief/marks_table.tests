@@ -79,4 +79,14 @@ test "a debrief with nothing to list says so" {
   tab = begin("Warm-up", 1)
   finish(tab)
   expect tab.is_visible("This form had no barriers") and tab.is_visible("You filed no findings.")
+  tab.click("Download the report")
+  expect tab.downloads()[0].text().ends_with("Findings\nNone\n\nPlanted barriers\nNone\n")
+}
+
+test "a barrier that's reported with the wrong defect is still shown as missed" {
+  set_time_limit(120s)
+  tab = mixed_audit()
+  expect tab.texts(css("article .badge")) == ["Missed", "Found", "Missed"]
+  expect tab.texts(css(".pin.found")) == ["2"]
+  expect tab.texts(css(".marks .success")) == ["Credited"]
 }
