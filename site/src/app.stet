@@ -6,6 +6,7 @@ import ./audit/way_out
 import ./briefing { Briefing }
 import ./debrief/debrief { Debrief }
 import ./rules/barriers
+import ./rules/exercise { Exercise }
 import ./session
 
 with Voice = BrowserVoice {}
@@ -19,6 +20,7 @@ claim never uses session.start except [Briefing]
 claim never uses session.go_to_briefing except [Debrief]
 
 // Each of these has a claim about the commands that it gives.
+claim never uses Exercise.apply except [session.apply, session.play]
 claim never uses session.apply except [
   controls.perform,
   controls.stop_typing,

@@ -1,6 +1,6 @@
 // The page's state: the form that's being tested, and the exercise so far.
 import json { Json }
-import ./rules/barriers { Defect, FormNumber, Level, plant }
+import ./rules/barriers { Defect, FormNumber, Level, are_apart, plant }
 import ./rules/earshot { Earshot, earshot_of }
 import ./rules/exercise { Command, Exercise }
 
@@ -43,6 +43,9 @@ pub fn start(assignment: Assignment) {
 }
 
 pub fn apply(command: Command) {
+  claim before Exercise.apply(_, given) { given == command }
+  claim Exercise.apply.calls.size <= 1
+
   if edit @run is some(run) {
     run.exercise.apply(command)
     run.commands.push(command)
@@ -57,6 +60,13 @@ pub fn go_to_briefing() {
 }
 
 fn play(journal: Journal) -> Run {
+  // A reload neither ends an exercise nor reopens one.
+  claim result.exercise.is_over == journal.commands.has(:finish)
+
+  // The claims about the score and about missing labels rely on these.
+  claim are_apart(result.exercise.planted)
+  claim every barrier in result.exercise.planted { barrier.defect.suits(barrier.part) }
+
   var exercise = Exercise(plant(journal.assignment.level, journal.assignment.number))
   for command in journal.commands { exercise.apply(command) }
 

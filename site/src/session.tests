@@ -1,5 +1,5 @@
 import test_tabs { css, open_blank_tab }
-import ./tester { begin, finish, heard, press, report }
+import ./tester { begin, finish, heard, lift, press, report }
 
 with test_tabs
 
@@ -16,6 +16,24 @@ test "a reload keeps the place, the answers and the findings, and can't reopen a
   tab.click("Try another form")
   tab.reload()
   expect tab.is_visible("Start the exercise")
+}
+
+test "a reload plays every kind of command again" {
+  set_time_limit(120s)
+  tab = begin("First audit", 6)
+  press(tab, "k enter s f enter r o enter f")
+  report(tab, "Silent error")
+  press(tab, "f")
+  report(tab, "Focus trap", note: "stuck")
+  tab.click("Withdraw finding 1, Silent error")
+  lift(tab)
+  press(tab, "f f enter")
+  record = css(".line, .spoken, .notebook li")
+  before = tab.texts(record)
+  tab.reload()
+  expect tab.texts(record) == before
+  expect heard(tab) == "Category, combo box, Meals, required"
+  expect before.last() == "Focus trap Pay with my salary, toggle button, pressed stuck"
 }
 
 test "the way out works when nothing can be saved" {

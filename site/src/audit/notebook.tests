@@ -86,3 +86,18 @@ test "a report that's begun while typing is about that field" {
   finish(tab)
   expect tab.is_visible("You found 1 of 3 barriers")
 }
+
+test "two fields that sound the same are reported apart, and each earns its credit" {
+  set_time_limit(120s)
+  tab = begin("Full audit", 2)
+  press(tab, "f")
+  report(tab, "Missing label")
+  press(tab, "h f")
+  tab.click("Report line 2")
+  expect tab.texts(css("dialog :disabled + span strong")) == ["Missing label"]
+  tab.click("Cancel")
+  report(tab, "Missing label")
+  expect tab.texts(css(".notebook .heard")) == ["edit, blank, required", "edit, blank, required"]
+  finish(tab)
+  expect tab.is_visible("You found 2 of 6 barriers")
+}
