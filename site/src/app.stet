@@ -21,6 +21,7 @@ claim never uses session.go_to_briefing except [Debrief]
 
 // Each of these has a claim about the commands that it gives.
 claim never uses Exercise.apply except [session.apply, session.play]
+
 claim never uses session.apply except [
   controls.perform,
   controls.stop_typing,

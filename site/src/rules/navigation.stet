@@ -70,11 +70,11 @@ spec fn lines_apart(from: Part, to: Part, direction: Direction) -> Int {
 pub fn landing_after(from: Part) -> Part {
   claim result.widget is none and result != :confirmation
 
-  // It passes over nothing but a widget's buttons, so it costs the tester no question.
+  // It passes over only a widget's buttons or the confirmation, so it costs the tester no question.
   claim result != from
   claim every other: Part {
     if 0 < lines_apart(from, other, :forward) < lines_apart(from, result, :forward) {
-      other.widget is not none or other == :confirmation
+      (other.widget is not none and not other.is_question()) or other == :confirmation
     }
   }
 
