@@ -1,4 +1,4 @@
-import test_tabs { css }
+import test_tabs { BrowserTab, css }
 import ../tester { begin, fill, press }
 
 with test_tabs
@@ -13,4 +13,40 @@ test "on a phone, the keypad doesn't cover an error or the box to mend it in" {
   keypad = tab.bounding_box(css(".keypad"))
   expect not keypad.overlaps(tab.bounding_box(css(".caption")))
   expect not keypad.overlaps(tab.bounding_box(css("#draft")))
+}
+
+// These are drawn one under another, in this order.
+const stack: List<Text> = [".history", ".caption", ".prompt", ".strides", ".actions"]
+
+fn expect_room_for_everything(tab: BrowserTab) {
+  boxes = stack.map(selector => tab.bounding_box(css(selector)))
+  for i in 1..boxes.size { expect boxes[i - 1].y + boxes[i - 1].height <= boxes[i].y }
+
+  notebook = tab.bounding_box(css(".notebook"))
+  expect boxes.all(box => not box.overlaps(notebook))
+}
+
+// The last two windows are a laptop's at 200% and 400% zoom.
+test "nothing in the console covers anything else, in any window" {
+  set_time_limit(120s)
+  tab = begin("Warm-up", 1)
+  press(tab, "h h f")
+  for (width, height) in [(1280, 800), (800, 600), (375, 553), (844, 390), (640, 400), (320, 256)] {
+    tab.resize(width, height)
+    for answer in ["4/1/2027", "W".repeat(40)] {
+      press(tab, "enter")
+      expect_room_for_everything(tab)
+      tab.type(css("#draft"), answer)
+      press(tab, "enter")
+      expect_room_for_everything(tab)
+    }
+  }
+}
+
+test "a long transcript scrolls, and doesn't push the keypad away" {
+  set_time_limit(120s)
+  tab = begin("Warm-up", 1)
+  keypad = tab.bounding_box(css(".keypad"))
+  for _ in 0..27 { press(tab, "down") }
+  expect tab.bounding_box(css(".keypad")) == keypad
 }
