@@ -23,12 +23,14 @@ header {
 h1 { margin: 0; font-size: 1.3rem; }
 header p { margin-right: auto; }
 
+/* It fits the window, unless the announcement needs more room than that. */
 .console {
   display: grid;
   grid-area: console;
-  grid-template: minmax(0, 1fr) auto / minmax(0, 1fr);
+  grid-template: 1fr auto / minmax(0, 1fr);
   gap: 1rem;
-  height: clamp(31rem, 100dvh - 6rem, 52rem);
+  align-self: start;
+  min-height: clamp(31rem, 100dvh - 6rem, 52rem);
 }
 
 @media (width < 68rem) {

@@ -1,13 +1,20 @@
 .reader {
   display: grid;
   grid-template: minmax(5rem, 1fr) auto / minmax(0, 1fr);
-  min-height: 0;
   border: 1px solid var(--border);
   border-radius: 1rem;
   background: var(--blackout);
 }
 
-.history { display: flex; flex-direction: column; overflow-y: auto; padding: 1rem 1.25rem 0.5rem; }
+/* The transcript scrolls in whatever room is left, and asks for none itself. */
+.history {
+  display: flex;
+  flex-direction: column;
+  contain: size;
+  overflow-y: auto;
+  padding: 1rem 1.25rem 0.5rem;
+}
+
 .opening { margin: auto; padding: 1rem; color: var(--muted-foreground); text-align: center; }
 ol { margin: 0; padding-left: 3rem; color: #a4adba; font: 0.85rem/1.6rem var(--font-speech); }
 li { margin: 0; overflow-wrap: anywhere; }
