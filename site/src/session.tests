@@ -1,4 +1,4 @@
-import test_tabs { css, open_blank_tab }
+import test_tabs { BrowserTab, css, open_blank_tab }
 import ./tester { begin, finish, heard, lift, press, report }
 
 with test_tabs
@@ -67,10 +67,8 @@ test "a very long exercise can be resumed and finished" {
   expect tab.texts(css(".position")) == ["3001 of 3001"] and tab.count(css(".legs .leg")) == 27
 }
 
-test "every finding of a long list can be reached in the debrief" {
-  set_time_limit(120s)
-
-  // This reports all 27 lines, with a lift out of the trap that ends at the 25th.
+// This reports all 27 lines, with a lift out of the trap that ends at the 25th.
+fn long_debrief() -> BrowserTab {
   down = Command.perform(:move(:line, :forward))
   var commands = List.filled(24, down) + [Command.perform(:lift), down]
   for step in 0..=26 { commands.push(:report(step, :vague_link, "")) }
@@ -79,6 +77,12 @@ test "every finding of a long list can be reached in the debrief" {
   tab = open_blank_tab()
   tab.store(:tab, journal_key, json.encode(journal))
   tab.visit("/")
+  tab
+}
+
+test "every finding of a long list can be reached in the debrief" {
+  set_time_limit(120s)
+  tab = long_debrief()
   expect tab.texts(css(".stats dd")) == ["1 of 6", "26", "27", "Not sent"]
 
   var rows = tab.texts(css(".marks tbody tr"))
@@ -89,4 +93,12 @@ test "every finding of a long list can be reached in the debrief" {
 
   expect rows.size == 27 and rows[2] == "Read the expenses policy Vague link Credited"
   expect rows[26] == "Send claim Vague link No barrier here"
+}
+
+test "the choice of rows per page stays once all the findings fit on one" {
+  set_time_limit(120s)
+  tab = long_debrief()
+  tab.type("Rows per page", "50")
+  expect tab.count(css(".marks tbody tr")) == 27
+  expect tab.is_visible("Rows per page")
 }
