@@ -21,6 +21,8 @@ pub view MarksTable(findings: List<MarkedFinding>) {
         }
       }
     </data_table.Table>
-    if @table.page_count > 1 { <data_table.Footer table={@table}/> }
+
+    // The footer changes the page size, so whether it shows mustn't depend on that.
+    if findings.size > data_table.Query {}.page_size { <data_table.Footer table={@table}/> }
   </section>
 }
