@@ -101,3 +101,17 @@ test "two fields that sound the same are reported apart, and each earns its cred
   finish(tab)
   expect tab.is_visible("You found 2 of 6 barriers")
 }
+
+test "a stray click beside the report doesn't throw its note away" {
+  set_time_limit(120s)
+  tab = begin("First audit", 6)
+  press(tab, "f f r")
+  choose(tab, "Missing label")
+  tab.type("Note (optional)", "only says edit")
+  tab.point_at(css("dialog"), -50.0, 50.0)
+  tab.pointer_down()
+  tab.pointer_up()
+  expect tab.is_visible("File the finding")
+  tab.click("File the finding")
+  expect tab.texts(css(".notebook li")) == ["Missing label edit, blank, required only says edit"]
+}
