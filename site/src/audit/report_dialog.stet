@@ -1,5 +1,5 @@
 // Files a finding about the part that was heard at one step.
-import widgets/dialog { Dialog }
+import widgets/dialog { AlertDialog }
 import ../rules/barriers { Defect }
 import ../wording
 import ./controls
@@ -8,7 +8,8 @@ pub view ReportDialog(step: Int, heard: Str, already_filed: List<Defect>) {
   var defect: Defect? = none
   var note = ""
 
-  <Dialog aria-label="Report a barrier" on.close={controls.close_dialog()}>
+  // A plain Dialog would close at a stray click outside it, and lose the note.
+  <AlertDialog aria-label="Report a barrier" on.close={controls.close_dialog()}>
     <h2>"Report a barrier"</h2>
     <form on.submit={controls.file_finding(step, @defect else return, @note)}>
       <p class="quote">{heard}</p>
@@ -46,5 +47,5 @@ pub view ReportDialog(step: Int, heard: Str, already_filed: List<Defect>) {
         <button type="button" on.click={controls.close_dialog()}>"Cancel"</button>
       </footer>
     </form>
-  </Dialog>
+  </AlertDialog>
 }
