@@ -119,3 +119,12 @@ test "after each choice of rows per page, the focus stays and every finding can 
     expect tab.count(css(".marks tbody tr")) == min(size, 27) and marked_rows(tab).size == 27
   }
 }
+
+// A closed tab can't be asked what it showed, so this leaves by loading the page again.
+test "the browser asks before an audit that isn't saved is left" {
+  tab = begin("First audit", 6)
+  tab.set_storage_full(true)
+  report(tab, "Missing label")
+  tab.reload()
+  expect tab.browser_messages() == ["Leave site?"]
+}
