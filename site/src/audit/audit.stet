@@ -1,4 +1,5 @@
 // The screen on which the exercise is done.
+import router
 import ../rules/barriers { Defect }
 import ../rules/earshot { Earshot }
 import ../session { Assignment }
@@ -14,6 +15,9 @@ import ./way_out { WayOut }
 
 pub view Audit(assignment: Assignment, earshot: Earshot) {
   live latest = earshot.transcript.size - 1
+
+  // Closing the tab loses the exercise, and a reload loses whatever hasn't been saved.
+  task ask_before_leaving { await router.ask_before_leaving("Leave this exercise?") }
 
   <main class="audit">
     <header>
