@@ -4,6 +4,9 @@ import ./rules/barriers { Defect, FormNumber, Level, are_apart, plant }
 import ./rules/earshot { Earshot, earshot_of }
 import ./rules/exercise { Command, Exercise }
 
+// A panic in a handler undoes its command, even if that was the way out.
+must only panic explicitly
+
 const journal_key = "exercise"
 
 pub data Assignment { level: Level, number: FormNumber }
@@ -25,6 +28,9 @@ fn stage_of(current: Run?) -> Stage {
   // No view is given an exercise that's still under way.
   claim if result is :debrief(shown) { shown.exercise.is_over }
   claim if current is some(played) and played.exercise.is_over { result is :debrief(_) }
+  claim if result is :audit(_, earshot) {
+    current is some(played) and earshot == earshot_of(played.exercise)
+  }
 
   match current {
     none => :briefing
@@ -44,7 +50,7 @@ pub fn start(assignment: Assignment) {
 
 pub fn apply(command: Command) {
   claim before Exercise.apply(_, given) { given == command }
-  claim Exercise.apply.calls.size <= 1
+  claim Exercise.apply.calls.size == if old @run is none { 0 } else { 1 }
 
   if edit @run is some(run) {
     run.exercise.apply(command)

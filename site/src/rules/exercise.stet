@@ -5,7 +5,7 @@ import ./exposure { expose }
 import ./findings { Finding }
 import ./form { Form }
 import ./navigation { Direction, Stride, destination, landing_after, trap_around }
-import ./parts { Part }
+import ./parts { Part, Widget }
 import ./speech { Announcement, Node, announce }
 
 // These are the things that can be done in the reader. Each one gets one announcement.
@@ -177,9 +177,14 @@ fn step_after(previous: Step, planted: [Barrier], gesture: Gesture) -> Step {
   // Only typing and activating change the form, so a lift costs no answer.
   claim if gesture is :listen | :move(_, _) | :lift { identical(result.form, previous.form) }
 
-  // Those two change no answer but the one at the cursor.
+  // Those two change no answer or switch but the one at the cursor.
   claim every other: Part {
     other == previous.part or result.form.answer(other) == previous.form.answer(other)
+  }
+
+  claim every widget: Widget {
+    previous.part.widget == widget
+      or result.form.pressed_in(widget) == previous.form.pressed_in(widget)
   }
 
   claim result.part == match gesture {

@@ -11,14 +11,21 @@ pub fn expose(form: Form, planted: [Barrier], part: Part) -> Node {
   claim if planted.has(Barrier { part, defect: :missing_label }) { result.name == "" }
   claim if planted.has(Barrier { part, defect: :silent_error }) { result.state.error is none }
   claim if planted.has(Barrier { part, defect: :fake_heading }) { result.role == :text }
-  claim if planted.has(Barrier { part, defect: :vague_link }) { result.name != part.label }
-
-  // A part that has no barrier hides nothing.
-  claim if every barrier in planted { barrier.part != part } {
-    result.name == part.label
-      and result.role == part.role
-      and result.state.error == form.visible_error(part)
+  claim if planted.has(Barrier { part, defect: :vague_link }) {
+    (result.name == "" or result.name == vague_link_text) and not result.name.contains(part.label)
   }
+
+  // Nothing is hidden but by its own defect, or a tester's true report would be marked as wrong.
+  claim result.name == part.label
+    or planted.has(Barrier { part, defect: :missing_label })
+    or planted.has(Barrier { part, defect: :vague_link })
+  claim result.name != "" or planted.has(Barrier { part, defect: :missing_label })
+  claim result.role == part.role or planted.has(Barrier { part, defect: :fake_heading })
+  claim result.state.error == form.visible_error(part)
+    or planted.has(Barrier { part, defect: :silent_error })
+
+  // A value is only ever the answer that was given, so a hidden label can't come out that way.
+  claim result.state.value == "" or result.state.value == form.answer(part)
 
   Node {
     name: name_of(planted, part),
