@@ -81,6 +81,16 @@ test "jumping to the last step during a replay ends it" {
   expect tab.texts(css(".position")) == ["4 of 4"] and tab.is_enabled("Replay")
 }
 
+test "pausing just after a jump to the last step stays there" {
+  tab = begin("First audit", 6)
+  press(tab, "f f f")
+  finish(tab)
+  tab.click("Replay")
+  tab.click("Show step 4, your first visit")
+  tab.click("Pause")
+  expect tab.texts(css(".position")) == ["4 of 4"]
+}
+
 test "a vague link is drawn with the words that it really had" {
   tab = begin("Full audit", 2)
   finish(tab)
