@@ -65,3 +65,22 @@ test "a tester who never moved has one stop, and nothing to replay" {
   expect tab.count(css(".stop")) == 1 and tab.count(css(".legs .leg")) == 0
   expect tab.is_disabled("Replay")
 }
+
+test "Pause holds the step that's showing, however the replay came to it" {
+  set_time_limit(120s)
+  tab = begin("First audit", 6)
+  press(tab, "f f f")
+  finish(tab)
+  for time in [100ms, 1s, 1.5s] {
+    for jump in [0, 3, 4] {
+      tab.type("Step", "1")
+      tab.click("Replay")
+      wait(time)
+      if jump > 0 { tab.click("Show step {jump}, your first visit") }
+      position = tab.texts(css(".position"))
+      tab.click("Pause")
+      wait(2s)
+      expect tab.texts(css(".position")) == position
+    }
+  }
+}
