@@ -21,7 +21,7 @@ pub view Replay(edit shown: Int, total: Int, heard: Str) {
   }
 
   fn play_or_pause() {
-    if @shown == total { @shown = 1 }
+    if not @is_playing and @shown == total { @shown = 1 }
     @is_playing = not @is_playing
   }
 
