@@ -15,6 +15,11 @@ test "on a phone, the keypad doesn't cover an error or the box to mend it in" {
   expect not keypad.overlaps(tab.bounding_box(css("#draft")))
 }
 
+// The last two are a laptop's at 200% and 400% zoom.
+const windows: List<(Int, Int)> = [
+  (1280, 800), (800, 600), (375, 553), (844, 390), (640, 400), (320, 256),
+]
+
 // These are drawn one under another, in this order.
 const stack: List<Text> = [".history", ".caption", ".prompt", ".strides", ".actions"]
 
@@ -26,12 +31,11 @@ fn expect_room_for_everything(tab: BrowserTab) {
   expect boxes.all(box => not box.overlaps(notebook))
 }
 
-// The last two windows are a laptop's at 200% and 400% zoom.
 test "nothing in the console covers anything else, in any window" {
   set_time_limit(120s)
   tab = begin("Warm-up", 1)
   press(tab, "h h f")
-  for (width, height) in [(1280, 800), (800, 600), (375, 553), (844, 390), (640, 400), (320, 256)] {
+  for (width, height) in windows {
     tab.resize(width, height)
     for answer in ["4/1/2027", "W".repeat(40)] {
       press(tab, "enter")
@@ -49,4 +53,22 @@ test "a long transcript scrolls, and doesn't push the keypad away" {
   keypad = tab.bounding_box(css(".keypad"))
   for _ in 0..27 { press(tab, "down") }
   expect tab.bounding_box(css(".keypad")) == keypad
+}
+
+// A press on a button takes the focus from the reader, so a button that moved then would be missed.
+test "the console keeps its size when the reader loses the focus, in any window" {
+  set_time_limit(120s)
+  tab = begin("Warm-up", 1)
+  press(tab, "f")
+  fill(tab, "W".repeat(40))
+  for (width, height) in windows {
+    tab.resize(width, height)
+    press(tab, "s")
+    expect tab.texts(css(".prompt")) == ["Press Enter to type here."]
+    before = tab.bounding_box(css(".console")).height
+    tab.focus("Say it again")
+    expect tab.texts(css(".prompt"))
+      == ["Press S, or click this panel, to come back to the reader."]
+    expect tab.bounding_box(css(".console")).height == before
+  }
 }
