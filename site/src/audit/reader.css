@@ -35,6 +35,10 @@ li::marker { color: #77808d; }
 }
 
 #reader:focus-within { outline: 2px solid var(--primary); outline-offset: -2px; }
-#reader:focus-within .when-unfocused, #reader:not(:focus-within) .when-focused { display: none; }
+
+/* These share one place, so that the keypad stays still as a press on it takes the focus. */
+.when-focused, .when-unfocused { grid-area: 2 / 1; align-self: end; }
+#reader:focus-within .when-unfocused, #reader:not(:focus-within) .when-focused { visibility: hidden; }
+
 .prompt { color: var(--muted-foreground); font-size: 0.9rem; font-weight: 400; }
 #draft { color: var(--foreground); font: 1.1rem var(--font-speech); }
