@@ -19,9 +19,14 @@ pub fn press(tab: BrowserTab, keys: Str) {
 
 pub fn heard(tab: BrowserTab) -> Text { tab.texts(css(".spoken")).join("\n") }
 
-pub fn fill(tab: BrowserTab, text: Str) {
+// Leaves the answer in the typing box, without handing it in.
+pub fn type_answer(tab: BrowserTab, text: Str) {
   tab.press("enter")
   tab.type(css("#draft"), text)
+}
+
+pub fn fill(tab: BrowserTab, text: Str) {
+  type_answer(tab, text)
   tab.press("enter")
 }
 
