@@ -1,0 +1,99 @@
+// What one key or button gives to the voice, the caption and the live region.
+import test_tabs { BrowserTab, css }
+import ../tester { begin, heard, press, type_answer }
+import ./voice { FakeVoice, Voice }
+
+with test_tabs, Voice = FakeVoice {}
+
+type Press = key(Text) | button(Text)
+
+// These are all the ways to hand in a staff number and move on. Each has the element that it leads
+// to, and the keys that lead back.
+const ways_to_leave: List<(Press, Text, Text)> = [
+  (:key("tab"), "Pay with my salary, toggle button, pressed", "shift+f"),
+  (:key("shift+tab"), "Full name, edit, blank, required", "f"),
+  (:key("down"), "The five digits on your badge, without the letters, text", "up"),
+  (:key("up"), "Full name, edit, blank, required", "f"),
+  (:button("Next line"), "The five digits on your badge, without the letters, text", "up"),
+  (:button("Previous line"), "Full name, edit, blank, required", "f"),
+  (:button("Next tab stop"), "Pay with my salary, toggle button, pressed", "shift+f"),
+  (:button("Previous tab stop"), "Full name, edit, blank, required", "f"),
+  (:button("Next heading"), "The expense, heading level 2", "shift+h f f"),
+  (:button("Previous heading"), "Your details, heading level 2", "f f"),
+  (:button("Next field"), "Pay with my salary, toggle button, pressed", "shift+f"),
+  (:button("Previous field"), "Full name, edit, blank, required", "f"),
+  (:button("Next link"), "Get help with a lost receipt, link", "k f f"),
+  (:button("Previous link"), "Read the expenses policy, link", "f f"),
+]
+
+const ways_to_stay: List<Press> = [
+  :key("enter"), :key("escape"),
+  :button("Activate"), :button("Say it again"), :button("Report a barrier"), :button("Way out"),
+]
+
+fn make(tab: BrowserTab, action: Press) {
+  match action {
+    :key(name) => tab.press(name)
+    :button(name) => tab.click(name)
+  }
+}
+
+// Returns what the voice has said since it was last cut off.
+fn said_in_full() -> List<Text> {
+  cut_off_at = Voice.hush.calls.last()?.start_index else panic("the voice was never turned on")
+  Voice.say.calls.filter(call => call.start_index > cut_off_at).map(call => call.args.text)
+}
+
+fn expect_given(tab: BrowserTab, lines: List<Text>) {
+  expect said_in_full() == lines
+  expect tab.texts(css("[aria-live] .spoken")) == lines
+  expect tab.bounding_boxes(css("[aria-live] .piece.role")).size == lines.size
+}
+
+test "however an answer is handed in, its error is given once, and the current element last" {
+  set_time_limit(120s)
+  (answer, line, has_error) = each(
+    ("x", "Staff number, edit, x, required, invalid entry: Use exactly five digits", true),
+    ("20417", "Staff number, edit, 20417, required", false),
+  )
+  tab = begin("Warm-up", 1)
+  tab.click("Speak aloud")
+  press(tab, "f f")
+  for action in ways_to_stay {
+    type_answer(tab, answer)
+    make(tab, action)
+    expect_given(tab, [line])
+    if tab.count(css("dialog")) > 0 { press(tab, "escape") }
+  }
+
+  for (action, next, way_back) in ways_to_leave {
+    type_answer(tab, answer)
+    make(tab, action)
+    expect_given(tab, if has_error { [line, next] } else { [next] })
+    expect tab.texts(css(".line")).last() == line
+    press(tab, way_back)
+    expect_given(tab, [line])
+  }
+}
+
+test "leaving a silent error looks and sounds just like leaving a good answer" {
+  set_time_limit(120s)
+
+  // Each bad answer is as long as its good one, so that even the layout can be compared.
+  (number, way_in, good, bad, action) = each(
+    (1, "f f", "12345", "1234x", Press.key("up")),
+    (3, "h h f", "4/1/2027", "4-1-2027", Press.key("tab")),
+    (7, "h h f f f", "12.34", "12,34", Press.button("Next heading")),
+  )
+  seen = [good, bad].map(answer => {
+    tab = begin("First audit", number)
+    tab.click("Speak aloud")
+    press(tab, way_in)
+    type_answer(tab, answer)
+    make(tab, action)
+    expect said_in_full() == [heard(tab)]
+    (said_in_full(), tab.screen().replace(answer, "…"), tab.bounding_boxes(css(".console *")))
+  })
+
+  expect seen[0] == seen[1]
+}
