@@ -112,9 +112,10 @@ test "a click on the keypad keeps half-typed text in its own field" {
   tab = begin("Warm-up", 1)
   press(tab, "f f enter 2 0")
   tab.click("Previous field")
-  expect heard(tab) == "Full name, edit, blank, required"
+  staff_line = "Staff number, edit, 20, required, invalid entry: Use exactly five digits"
+  expect heard(tab) == "{staff_line}\nFull name, edit, blank, required"
   press(tab, "f")
-  expect heard(tab) == "Staff number, edit, 20, required, invalid entry: Use exactly five digits"
+  expect heard(tab) == staff_line
 }
 
 test "a silent error holds the claim up until it's mended, and no hidden clue is on the page" {

@@ -15,6 +15,7 @@ import ./way_out { WayOut }
 
 pub view Audit(assignment: Assignment, earshot: Earshot) {
   live latest = earshot.transcript.size - 1
+  live first_given = controls.first_given(@latest)
 
   // Closing the tab loses the exercise, and a reload loses whatever hasn't been saved.
   task ask_before_leaving { await router.ask_before_leaving("Leave this exercise?") }
@@ -23,7 +24,7 @@ pub view Audit(assignment: Assignment, earshot: Earshot) {
     <header>
       <h1>"Testing Without the Screen"</h1>
       <p class="muted">{wording.assignment_title(assignment)}</p>
-      <VoiceSwitch step={@latest} heard={earshot.transcript[@latest].text()}/>
+      <VoiceSwitch step={@latest} lines={earshot.transcript[@first_given..].map(line => line.text())}/>
       <Key
         id="way-out"
         class="primary"
@@ -34,7 +35,7 @@ pub view Audit(assignment: Assignment, earshot: Earshot) {
     </header>
     <TaskCard is_sent={earshot.is_sent}/>
     <div class="console">
-      <Reader transcript={earshot.transcript} role={earshot.node.role}/>
+      <Reader transcript={earshot.transcript} first_given={@first_given} role={earshot.node.role}/>
       <Keypad/>
     </div>
     <Notebook findings={earshot.findings} suspects={assignment.level.defects()}/>

@@ -30,6 +30,10 @@ const keys_while_typing: List<Text> = ["tab", "shift+tab", "enter", "up", "down"
 pub var draft: Text? = none
 pub var dialog: OpenDialog? = none
 
+// This is the step of an answer that had an error, if the latest gesture moved on as it was handed
+// in. It isn't saved, since a reload gives only the current element.
+var error_left: Int? = none
+
 live is_under_way = session.stage is :audit(_, _)
 
 // Handles a key that's pressed anywhere on the page.
@@ -73,11 +77,23 @@ pub fn perform(gesture: Gesture) {
   if gesture == :activate and node.role == :text_field {
     if @draft is none { @draft = node.state.value } else { stop_typing() }
   } else {
+    is_leaving_answer = @draft is not none and gesture is :move(_, _)
     stop_typing()
+    @error_left = if is_leaving_answer { error_step() } else { none }
     session.apply(:perform(gesture))
   }
 
   Window.focus(if @draft is none { "reader" } else { "draft" })
+}
+
+fn error_step() -> Int? {
+  :audit(_, earshot) = session.stage else return none
+  earshot.error_step()
+}
+
+// The lines from this step to the latest are given together, until the next announcement.
+pub fn first_given(latest: Int) -> Int {
+  if @error_left == latest - 1 { latest - 1 } else { latest }
 }
 
 pub fn set_draft(text: Str) { @draft = text }

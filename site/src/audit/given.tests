@@ -1,6 +1,6 @@
 // What one key or button gives to the voice, the caption and the live region.
 import test_tabs { BrowserTab, css }
-import ../tester { begin, heard, press, type_answer }
+import ../tester { begin, choose, finish, heard, press, type_answer }
 import ./voice { FakeVoice, Voice }
 
 with test_tabs, Voice = FakeVoice {}
@@ -73,6 +73,71 @@ test "however an answer is handed in, its error is given once, and the current e
     expect tab.texts(css(".line")).last() == line
     press(tab, way_back)
     expect_given(tab, [line])
+  }
+}
+
+const staff_error = "Staff number, edit, LF-20417, required, invalid entry: Use exactly five digits"
+const pay_button = "Pay with my salary, toggle button, pressed"
+
+fn type_bad_staff_number() -> BrowserTab {
+  tab = begin("Warm-up", 1)
+  tab.click("Speak aloud")
+  press(tab, "f f")
+  type_answer(tab, "LF-20417")
+  tab
+}
+
+test "an error that Enter has given isn't given again by Tab" {
+  tab = type_bad_staff_number()
+  press(tab, "enter")
+  expect_given(tab, [staff_error])
+  press(tab, "tab")
+  expect_given(tab, [pay_button])
+}
+
+test "S and a reload give only the current element" {
+  tab = type_bad_staff_number()
+  press(tab, "tab")
+  if each(true, false) {
+    press(tab, "s")
+  } else {
+    tab.reload()
+    tab.click("Speak aloud")
+  }
+
+  expect_given(tab, [pay_button])
+}
+
+test "an unlabeled field's error is given without its label, and R quotes the current element" {
+  tab = begin("First audit", 6)
+  tab.click("Speak aloud")
+  press(tab, "f f enter x up")
+  name_line = "Full name, edit, blank, required"
+  expect_given(tab, ["edit, x, required, invalid entry: Use exactly five digits", name_line])
+  press(tab, "r")
+  expect tab.texts(css("dialog .quote")) == [name_line]
+  expect not tab.screen().contains("Staff number") and not tab.has_text(css("body"), "Staff number")
+}
+
+test "both lines stay while the next answer is typed, and go when that's handed in" {
+  tab = type_bad_staff_number()
+  press(tab, "up enter r o")
+  expect_given(tab, [staff_error, "Full name, edit, blank, required"])
+  press(tab, "enter")
+  expect_given(tab, ["Full name, edit, ro, required"])
+}
+
+test "an error that was left isn't carried into the next exercise" {
+  set_time_limit(120s)
+  tab = type_bad_staff_number()
+  press(tab, "tab")
+  finish(tab)
+  tab.click("Try another form")
+  choose(tab, "Warm-up")
+  tab.click("Start the exercise")
+  for _ in 0..5 {
+    expect tab.count(css(".caption")) == 1
+    press(tab, "down")
   }
 }
 

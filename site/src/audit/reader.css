@@ -36,6 +36,8 @@ li::marker { color: #77808d; }
 
 #reader:focus-within { outline: 2px solid var(--primary); outline-offset: -2px; }
 
+#announcement { display: grid; gap: 1rem; }
+
 /* These share one place, so that the keypad stays still as a press on it takes the focus. */
 .when-focused, .when-unfocused { grid-area: 2 / 1; align-self: end; }
 #reader:focus-within .when-unfocused, #reader:not(:focus-within) .when-focused { visibility: hidden; }

@@ -7,7 +7,8 @@ import ./controls
 // Older lines aren't drawn, so that a held key can't slow the page down.
 const lines_shown = 100
 
-pub view Reader(transcript: List<Announcement>, role: Role) {
+// The caption has the lines from step `first_given` to the latest.
+pub view Reader(transcript: List<Announcement>, first_given: Int, role: Role) {
   live latest = transcript.size - 1
 
   <section class="reader" aria-label="Pretend screen reader">
@@ -42,7 +43,9 @@ pub view Reader(transcript: List<Announcement>, role: Role) {
       autofocus
       on.keydown={controls.press(event, is_in_reader: true)}
     >
-      <div aria-live="polite"><Caption key={@latest} heard={transcript[@latest]}/></div>
+      <div id="announcement" aria-live="polite">
+        for step in first_given..=@latest { <Caption heard={transcript[step]}/> }
+      </div>
       if controls.draft is some(draft) {
         <label class="prompt">
           "Type, and then press Enter"

@@ -3,6 +3,8 @@ import browser
 
 pub port Voice {
   is_available() -> Bool
+
+  // This waits its turn behind whatever is being said.
   say(text: Str)
   hush()
 }
@@ -23,7 +25,7 @@ pub BrowserVoice is Voice {
 }
 
 // `step` tells one announcement from the next, even if their words are the same.
-pub view VoiceSwitch(step: Int, heard: Text) {
+pub view VoiceSwitch(step: Int, lines: List<Text>) {
   var is_available = Voice.is_available()
   var is_on = false
 
@@ -33,7 +35,7 @@ pub view VoiceSwitch(step: Int, heard: Text) {
 
     // As in a real reader, a move cuts off whatever was being said.
     Voice.hush()
-    Voice.say(heard)
+    for line in lines { Voice.say(line) }
   }
 
   if @is_available {

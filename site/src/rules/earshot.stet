@@ -1,6 +1,6 @@
 // All that the page is told of an exercise while its form is hidden. Keep Part, Form and Barrier
 // out of these types, so that no view has a clue to give away.
-import ./barriers { Defect }
+import ./barriers { Barrier, Defect }
 import ./exercise { Exercise }
 import ./speech { Announcement, Node, announce }
 
@@ -40,5 +40,21 @@ pub fn earshot_of(exercise: Exercise) -> Earshot {
       note: finding.note,
     }),
     is_sent: exercise.sent_form() is not none,
+  }
+}
+
+// Returns the latest step, if its line has an error.
+pub fn Earshot.error_step(self) -> Int? {
+  if @node.state.error is none { none } else { @transcript.size - 1 }
+}
+
+// An error is noticed as its field is left exactly when it's showing and isn't a silent one.
+pub proof fn only_a_silent_error_is_passed_over(exercise: Exercise) {
+  spec now = exercise.now()
+  spec is_silent = exercise.planted.has(Barrier { part: now.part, defect: :silent_error })
+  claim if is_silent or now.form.visible_error(now.part) is none {
+    earshot_of(exercise).error_step() is none
+  } else {
+    earshot_of(exercise).error_step() == exercise.steps.size - 1
   }
 }
