@@ -24,7 +24,10 @@ pub view Audit(assignment: Assignment, earshot: Earshot) {
     <header>
       <h1>"Testing Without the Screen"</h1>
       <p class="muted">{wording.assignment_title(assignment)}</p>
-      <VoiceSwitch step={@latest} lines={earshot.transcript[@first_given..].map(line => line.text())}/>
+      <VoiceSwitch
+        step={@latest}
+        lines={earshot.transcript[@first_given..].map(line => line.text())}
+      />
       <Key
         id="way-out"
         class="primary"

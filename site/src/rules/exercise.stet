@@ -6,7 +6,7 @@ import ./findings { Finding }
 import ./form { Form }
 import ./navigation { Direction, Stride, destination, landing_after, trap_around }
 import ./parts { Part, Widget }
-import ./speech { Announcement, Node, announce }
+import ./speech { Announcement, Node, State, announce }
 
 // These are the things that can be done in the reader. Each one gets one announcement.
 pub type Gesture = listen | move(Stride, Direction) | activate | type_in(Text) | lift
@@ -231,4 +231,29 @@ fn focus_after_sending(form: Form, planted: [Barrier]) -> Part {
 fn step_to(part: Part, take form: Form, planted: [Barrier], gesture: Gesture) -> Step {
   heard = announce(expose(form, planted, part))
   Step { gesture, part, form, heard }
+}
+
+// Whatever is typed in a field with a silent error, its line differs only in that value, and a move
+// from there leads to the same announcement.
+pub proof fn leaving_a_silent_error_gives_nothing_away(
+  at: Step,
+  planted: [Barrier],
+  a: Text,
+  b: Text,
+  stride: Stride,
+  direction: Direction,
+) {
+  require at.part.role == :text_field
+  require planted.has(Barrier { part: at.part, defect: :silent_error })
+
+  spec typed_a = step_after(at, planted, :type_in(a))
+  spec typed_b = step_after(at, planted, :type_in(b))
+  spec node_a = expose(typed_a.form, planted, at.part)
+  spec node_b = expose(typed_b.form, planted, at.part)
+  claim node_a == Node { ..node_b, state: State { ..node_b.state, value: node_a.state.value } }
+
+  spec left_a = step_after(typed_a, planted, :move(stride, direction))
+  spec left_b = step_after(typed_b, planted, :move(stride, direction))
+  claim left_a.part == left_b.part
+  claim left_a.part == at.part or left_a.heard == left_b.heard
 }
