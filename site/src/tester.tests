@@ -4,6 +4,11 @@
 // - First audit 6 has no label on the staff number, a trap in the payment, and a silent date.
 import test_tabs { BrowserTab, css, open_tab }
 
+// The last two are a laptop's at 200% and 400% zoom.
+pub const windows: List<(Int, Int)> = [
+  (1280, 800), (800, 600), (375, 553), (320, 568), (844, 390), (640, 400), (320, 256),
+]
+
 pub fn begin(level: Str, number: Int) -> BrowserTab {
   tab = open_tab("/")
   choose(tab, level)

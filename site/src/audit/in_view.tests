@@ -1,6 +1,6 @@
 // What the tester can see of the reader without scrolling.
 import test_tabs { BoundingBox, BrowserTab, css, open_tab }
-import ../tester { choose, press, type_answer }
+import ../tester { choose, press, type_answer, windows }
 
 with test_tabs
 
@@ -33,4 +33,58 @@ test "in a small window, the top bar covers neither the announcement nor the typ
   expect_in_view(tab, tab.bounding_box(css("#draft")), height)
   press(tab, "tab")
   expect_in_view(tab, tab.bounding_box(css(".piece.name", text: "Staff number")), height)
+}
+
+// The announcement and any typing box are wholly in view if there's room, and otherwise the box and
+// the announcement's first line are.
+fn expect_readable(tab: BrowserTab, height: Int) {
+  captions = tab.bounding_boxes(css(".caption"))
+  whole = BoundingBox { ..captions[0], height: bottom(captions[captions.size - 1]) - captions[0].y }
+  var room = F64(height) - bottom(tab.bounding_box(css(".audit > header")))
+  var shown_until = F64(height)
+  if tab.count(css("#draft")) > 0 {
+    expect_in_view(tab, tab.bounding_box(css("#draft")), height)
+    prompt = tab.bounding_box(css(".prompt"))
+    room -= prompt.height + gap_above_prompt
+    shown_until = prompt.y
+  }
+
+  needed = if whole.height <= room { whole } else { BoundingBox { ..whole, height: line_height } }
+  expect_in_view(tab, needed, height)
+  expect bottom(needed)
+    < min(shown_until, bottom(tab.bounding_box(css("[aria-live]:has(.caption)")))) + 1.0
+}
+
+const line_height = 28.0
+const gap_above_prompt = 12.0
+
+test "in any window, each key brings the announcement into view, wherever the page was scrolled" {
+  set_time_limit(120s)
+  (width, height) = windows[each(0..windows.size)]
+  tab = begin_in(width, height)
+  expect_readable(tab, height)
+
+  // The second answer is as long as any can be. Its error is then given with the next element, and
+  // is still there while that's being typed in.
+  press(tab, "f f enter")
+  for scroll in [-5000.0, 5000.0] {
+    for keys in ["x", "enter", "s", "r escape", "escape enter", "enter"] {
+      tab.scroll_by(css(".audit > header"), 0.0, scroll)
+      press(tab, keys)
+      expect_readable(tab, height)
+    }
+
+    tab.paste(css("#draft"), "W".repeat(40))
+    for keys in ["up", "enter", "x", "down", "enter", "ctrl+a backspace"] {
+      tab.scroll_by(css(".audit > header"), 0.0, scroll)
+      press(tab, keys)
+      expect_readable(tab, height)
+    }
+  }
+
+  tab.click("Previous link")
+  expect_readable(tab, height)
+  tab.scroll_by(css(".audit > header"), 0.0, 5000.0)
+  tab.reload()
+  expect_readable(tab, height)
 }

@@ -1,5 +1,5 @@
 import test_tabs { BrowserTab, css }
-import ../tester { begin, fill, press }
+import ../tester { begin, fill, press, windows }
 
 with test_tabs
 
@@ -14,11 +14,6 @@ test "on a phone, the keypad doesn't cover an error or the box to mend it in" {
   expect not keypad.overlaps(tab.bounding_box(css(".caption")))
   expect not keypad.overlaps(tab.bounding_box(css("#draft")))
 }
-
-// The last two are a laptop's at 200% and 400% zoom.
-const windows: List<(Int, Int)> = [
-  (1280, 800), (800, 600), (375, 553), (844, 390), (640, 400), (320, 256),
-]
 
 // These are drawn one under another, in this order.
 const stack: List<Text> = [".history", ".caption", ".prompt", ".strides", ".actions"]
