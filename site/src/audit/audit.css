@@ -1,4 +1,7 @@
 .audit {
+  /* The bar's height is fixed, so that the reader knows how far to keep clear of it. */
+  --top-bar: 3.75rem;
+
   display: grid;
   grid-template: "top top top" auto "task console findings" 1fr / 16.5rem minmax(0, 1fr) 16.5rem;
   gap: 1rem 1.5rem;
@@ -15,7 +18,7 @@ header {
   grid-area: top;
   gap: 1rem;
   align-items: center;
-  min-height: 3.75rem;
+  height: var(--top-bar);
   border-bottom: 1px solid var(--border);
   background: var(--background);
 }
@@ -41,4 +44,9 @@ header p { margin-right: auto; }
   .audit { grid-template: "top" "task" "console" "findings" / minmax(0, 1fr); padding-inline: 0.75rem; }
   h1 { flex: 1; font-size: 1rem; }
   header p { display: none; }
+}
+
+/* The title may take a line for each word. */
+@media (width < 23rem) {
+  h1 { font-size: 0.8rem; }
 }

@@ -1,8 +1,12 @@
 // What the tester can see of the reader without scrolling.
-import test_tabs { BoundingBox, BrowserTab, css, open_tab }
+import test_tabs { BoundingBox, BrowserTab, css, open_tab, wait }
 import ../tester { choose, press, type_answer, windows }
 
 with test_tabs
+
+const line_height = 28.0
+const gap_above_prompt = 12.0
+const one_frame = 20ms
 
 // The briefing is taller than a small window, so this leaves the page scrolled down to Start.
 fn begin_in(width: Int, height: Int) -> BrowserTab {
@@ -55,9 +59,6 @@ fn expect_readable(tab: BrowserTab, height: Int) {
     < min(shown_until, bottom(tab.bounding_box(css("[aria-live]:has(.caption)")))) + 1.0
 }
 
-const line_height = 28.0
-const gap_above_prompt = 12.0
-
 test "in any window, each key brings the announcement into view, wherever the page was scrolled" {
   set_time_limit(120s)
   (width, height) = windows[each(0..windows.size)]
@@ -84,7 +85,13 @@ test "in any window, each key brings the announcement into view, wherever the pa
 
   tab.click("Previous link")
   expect_readable(tab, height)
-  tab.scroll_by(css(".audit > header"), 0.0, 5000.0)
-  tab.reload()
-  expect_readable(tab, height)
+
+  // The first reload drops a line from the caption, and the others come with the page scrolled
+  // away.
+  for scroll in [0.0, -5000.0, 5000.0] {
+    tab.scroll_by(css(".audit > header"), 0.0, scroll)
+    tab.reload()
+    wait(one_frame)
+    expect_readable(tab, height)
+  }
 }

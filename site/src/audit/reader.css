@@ -24,19 +24,31 @@ li:hover button { opacity: 1; }
 li::marker { color: #77808d; }
 
 #reader {
+  --inset: 1.1rem;
+
   display: grid;
   gap: 0.75rem;
   align-content: space-between;
   min-height: 11rem;
   margin: 0.5rem;
-  padding: 1.1rem 1.25rem;
+  padding: var(--inset) 1.25rem;
   border-radius: 0.6rem;
   background: #12161c;
 }
 
 #reader:focus-within { outline: 2px solid var(--primary); outline-offset: -2px; }
 
-#announcement { display: grid; gap: 1rem; }
+#reader, #announcement, #announcement-start, #draft { scroll-margin-top: var(--top-bar); }
+#announcement { position: relative; display: grid; gap: 1rem; }
+#announcement-start { position: absolute; top: 0; }
+
+/* If the window can't hold both the announcement and the typing box, the announcement scrolls. */
+#reader:has(#draft) {
+  grid-template-rows: minmax(0, auto) auto;
+  max-height: calc(100dvh - var(--top-bar) + 2 * var(--inset));
+}
+
+#reader:has(#draft) #announcement { overflow-y: auto; }
 
 /* These share one place, so that the keypad stays still as a press on it takes the focus. */
 .when-focused, .when-unfocused { grid-area: 2 / 1; align-self: end; }

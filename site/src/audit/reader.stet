@@ -11,6 +11,18 @@ const lines_shown = 100
 pub view Reader(transcript: List<Announcement>, first_given: Int, role: Role) {
   live latest = transcript.size - 1
 
+  task keep_in_view {
+    restart on @latest, controls.draft, controls.dialog
+
+    show_announcement()
+  }
+
+  // After a reload, the router scrolls the page back to where it was, which undoes the task above.
+  task show_after_reload {
+    _ = await Window.next_frame()
+    show_announcement()
+  }
+
   <section class="reader" aria-label="Pretend screen reader">
     <div class="history" follow={transcript.size}>
       <p class="opening">
@@ -44,6 +56,7 @@ pub view Reader(transcript: List<Announcement>, first_given: Int, role: Role) {
       on.keydown={controls.press(event, is_in_reader: true)}
     >
       <div id="announcement" aria-live="polite">
+        <div id="announcement-start"></div>
         for step in first_given..=@latest { <Caption heard={transcript[step]}/> }
       </div>
       if controls.draft is some(draft) {
@@ -66,6 +79,13 @@ pub view Reader(transcript: List<Announcement>, first_given: Int, role: Role) {
       }
     </div>
   </section>
+}
+
+fn show_announcement() {
+  // Each of these matters more than the one before, so it wins if they don't all fit.
+  for id in ["reader", "announcement", "announcement-start", "draft"] {
+    Window.scroll_into_view(id)
+  }
 }
 
 table prompt_for(role: Role) -> Str {

@@ -16,7 +16,7 @@ test "on a phone, the keypad doesn't cover an error or the box to mend it in" {
 }
 
 // These are drawn one under another, in this order.
-const stack: List<Text> = [".history", ".caption", ".prompt", ".strides", ".actions"]
+const stack: List<Text> = [".history", "#announcement", ".prompt", ".strides", ".actions"]
 
 fn expect_room_for_everything(tab: BrowserTab) {
   boxes = stack.map(selector => tab.bounding_box(css(selector)))
@@ -38,6 +38,9 @@ test "nothing in the console covers anything else, in any window" {
       tab.type(css("#draft"), answer)
       press(tab, "enter")
       expect_room_for_everything(tab)
+
+      // Only the typing box may leave the caption too little room, so that it has to scroll.
+      expect tab.bounding_box(css(".caption")) == tab.bounding_box(css("#announcement"))
     }
   }
 }
