@@ -13,7 +13,10 @@
   contain: size;
   overflow-y: auto;
   padding: 1rem 1.25rem 0.5rem;
+  border-radius: 1rem 1rem 0 0;
 }
+
+.history:focus-visible { outline: 2px solid var(--primary); outline-offset: -2px; }
 
 .opening { margin: auto; padding: 1rem; color: var(--muted-foreground); text-align: center; }
 ol { margin: 0; padding-left: 3rem; color: #a4adba; font: 0.85rem/1.6rem var(--font-speech); }
@@ -38,7 +41,7 @@ li::marker { color: #77808d; }
 
 #reader:focus-within { outline: 2px solid var(--primary); outline-offset: -2px; }
 
-#reader, #announcement, #announcement-start, #draft { scroll-margin-top: var(--top-bar); }
+.history, #reader, #announcement, #announcement-start, #draft { scroll-margin-top: var(--top-bar); }
 #announcement { position: relative; display: grid; gap: 1rem; }
 #announcement-start { position: absolute; top: 0; }
 

@@ -24,7 +24,14 @@ pub view Reader(transcript: List<Announcement>, first_given: Int, role: Role) {
   }
 
   <section class="reader" aria-label="Pretend screen reader">
-    <div class="history" follow={transcript.size}>
+    // Not every browser gives a box that scrolls a place in the Tab order by itself.
+    <div
+      class="history"
+      role="region"
+      aria-label="Transcript"
+      tabindex="0"
+      follow={transcript.size}
+    >
       <p class="opening">
         "The form is back here in the dark. Arrows read every line, and the other keys skip ahead."
       </p>

@@ -1,5 +1,5 @@
-import test_tabs { BrowserTab, css }
-import ../tester { begin, fill, press, windows }
+import test_tabs { BrowserTab, becomes_true, css, role }
+import ../tester { begin, choose, fill, heard, press, windows }
 
 with test_tabs
 
@@ -69,4 +69,38 @@ test "the console keeps its size when the reader loses the focus, in any window"
       == ["Press S, or click this panel, to come back to the reader."]
     expect tab.bounding_box(css(".console")).height == before
   }
+}
+
+// Steps out of the reader, and expects the transcript to be one stop, just before the keypad.
+fn tab_to_transcript(tab: BrowserTab) {
+  press(tab, "escape")
+  choose(tab, "Give me my Tab key back")
+  press(tab, "tab")
+  expect tab.is_focused(role(:region, "Transcript"))
+  press(tab, "tab")
+  expect tab.is_focused("Previous line")
+  press(tab, "shift+tab")
+  expect tab.is_focused(role(:region, "Transcript"))
+}
+
+// Where the transcript's lines begin, from the top of its box.
+fn lines_offset(tab: BrowserTab) -> F64 {
+  tab.bounding_box(css(".history ol")).y - tab.bounding_box(css(".history")).y
+}
+
+test "the transcript has one stop in the Tab order, where Page Up and Page Down scroll it" {
+  set_time_limit(120s)
+  tab = begin("Warm-up", 1)
+  press(tab, "f")
+  tab_to_transcript(tab)
+  press(tab, "s")
+  for _ in 0..60 { press(tab, "down") }
+  tab_to_transcript(tab)
+
+  (at_end, current) = (lines_offset(tab), heard(tab))
+  press(tab, "pageup")
+  expect becomes_true(2s, () => lines_offset(tab) > at_end + 200.0)
+  press(tab, "pagedown")
+  expect becomes_true(2s, () => (lines_offset(tab) - at_end).abs() < 1.0)
+  expect tab.count(css(".line")) == 62 and heard(tab) == current
 }
