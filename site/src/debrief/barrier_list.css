@@ -8,6 +8,7 @@ article, .pin { --tone: #bd2a1e; }
 article { display: grid; gap: 0.6rem; padding: 1rem; border: 1px solid var(--border); border-radius: 0.75rem; }
 header { display: flex; gap: 0.6rem; align-items: center; }
 small { display: block; margin-top: 0.2rem; color: var(--muted-foreground); }
+.trigger { font-weight: 600; }
 .visit { justify-self: start; font-size: 0.9rem; }
 
 .numeral {

@@ -26,6 +26,7 @@ pub view BarrierList(exercise: Exercise, on.show: Int) {
           </span>
         </header>
         <Lesson barrier={barrier}/>
+        if lessons.trigger_note(barrier, exercise) is some(note) { <p class="trigger">{note}</p> }
         if exercise.steps.find_where(step => covers(barrier, step.part)) is some(step) {
           <button class="link visit" on.click={on.show(step + 1)}>
             "Show step {step + 1}, your first visit"

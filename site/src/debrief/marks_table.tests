@@ -54,6 +54,7 @@ test "the report says what the debrief does" {
     - Missing label: Staff number (Missed)
     - Focus trap: Payment switch (Found)
     - Silent error: Date of expense (Missed)
+      You never set it off. It takes a bad answer, or Send with the field blank.
 
     """
 }

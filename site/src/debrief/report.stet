@@ -33,10 +33,14 @@ fn finding_lines(exercise: Exercise) -> List<Text> {
 }
 
 fn barrier_lines(exercise: Exercise) -> List<Text> {
-  exercise.planted.map(barrier => {
+  var lines = List<Text>()
+  for barrier in exercise.planted {
     outcome = if is_reported(barrier, exercise.findings) { "Found" } else { "Missed" }
-    "- {wording.defect_title(barrier.defect)}: {lessons.place_of(barrier)} ({outcome})"
-  })
+    lines.push("- {wording.defect_title(barrier.defect)}: {lessons.place_of(barrier)} ({outcome})")
+    if lessons.trigger_note(barrier, exercise) is some(note) { lines.push("  {note}") }
+  }
+
+  lines
 }
 
 fn lines_or_none(lines: [Text]) -> Text {

@@ -79,6 +79,19 @@ pub fn Exercise.node(self) -> Node {
 // Returns the form as it was when it was last accepted.
 pub fn Exercise.sent_form(self) -> Form? { @steps.last_where(step => step.form.is_confirmed)?.form }
 
+// Returns the first step after which the part's error was showing on the form, heard or not.
+pub fn Exercise.first_error_at(self, part: Part) -> Int? {
+  claim if result is some(first) {
+    @steps.get(first) is some(step) and step.form.visible_error(part) is not none
+  }
+
+  claim every at, step in @steps {
+    if step.form.visible_error(part) is not none { result is some(first) and first <= at }
+  }
+
+  @steps.find_where(step => step.form.visible_error(part) is not none)
+}
+
 pub fn Exercise.apply(edit self, command: Command) {
   // The way out works wherever the cursor is, and costs the tester nothing that they've done.
   claim if command == :finish {
