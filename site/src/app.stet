@@ -40,7 +40,7 @@ view Page() {
     on.keydown={controls.press(event)}
   >
     match session.stage {
-      :briefing => <Briefing/>
+      :briefing(has_debrief) => <Briefing has_debrief={has_debrief}/>
       :audit(assignment, earshot) => <Audit assignment={assignment} earshot={earshot}/>
       :debrief(run) => <Debrief run={run}/>
     }

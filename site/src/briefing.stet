@@ -6,7 +6,7 @@ import ./rules/speech { Node, State, announce }
 import ./session { Assignment }
 import ./wording
 
-pub view Briefing() {
+pub view Briefing(has_debrief: Bool) {
   <main class="briefing">
     <header>
       <p class="eyebrow">"Keyboard practice for accessibility testers"</p>
@@ -16,6 +16,11 @@ pub view Briefing() {
         "ticket with only a pretend screen reader, and report what gets in your way. Then the "
         "lights come on, and you see where you went."
       </p>
+      if has_debrief {
+        <button class="back" on.click={session.go_back_to_debrief()}>
+          <Icon name={icons.arrow_left}/> "Back to your last debrief"
+        </button>
+      }
     </header>
     <Sample/>
     <Setup/>

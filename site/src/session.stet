@@ -13,29 +13,44 @@ pub data Assignment { level: Level, number: FormNumber }
 Assignment is Json
 
 // Only the tester's commands are saved. A reload plays them again, so it's held to the same rules.
-data Journal { assignment: Assignment, commands: List<Command> }
+data Journal { assignment: Assignment, commands: List<Command>, is_set_aside: Bool = false }
 Journal is Json { is_saved = true }
 
-pub data Run { assignment: Assignment, commands: List<Command>, exercise: Exercise }
+// A run is set aside while the tester has left its debrief for the briefing.
+pub data Run {
+  assignment: Assignment,
+  commands: List<Command>,
+  exercise: Exercise,
+  is_set_aside: Bool,
+}
 
-pub type Stage = briefing | audit(Assignment, Earshot) | debrief(Run)
+pub type Stage = briefing(has_debrief: Bool) | audit(Assignment, Earshot) | debrief(Run)
 
-// This is none at the briefing. It holds the hidden form, so other files see only `stage`.
+// This is none until an exercise starts. It holds the hidden form, so other files see only `stage`.
 var run: Run? = resume()
 pub live stage = stage_of(@run)
 
 fn stage_of(current: Run?) -> Stage {
   // No view is given an exercise that's still under way.
-  claim if result is :debrief(shown) { shown.exercise.is_over }
-  claim if current is some(played) and played.exercise.is_over { result is :debrief(_) }
+  claim if result is :debrief(shown) { shown.exercise.is_over and current == shown }
+
+  // One that's over is shown or offered, and is never under way again. Nothing else is offered.
+  claim if current is some(played) and played.exercise.is_over {
+    if played.is_set_aside { result is :briefing(true) } else { result is :debrief(_) }
+  } else {
+    result is not :briefing(true)
+  }
+
   claim if result is :audit(_, earshot) {
     current is some(played) and earshot == earshot_of(played.exercise)
   }
 
   match current {
-    none => :briefing
-    some(played) if played.exercise.is_over => :debrief(played)
-    some(played) => :audit(played.assignment, earshot_of(played.exercise))
+    none => :briefing(has_debrief: false)
+    some(played) if not played.exercise.is_over =>
+      :audit(played.assignment, earshot_of(played.exercise))
+    some(played) if played.is_set_aside => :briefing(has_debrief: true)
+    some(played) => :debrief(played)
   }
 }
 
@@ -60,9 +75,23 @@ pub fn apply(command: Command) {
   save()
 }
 
-pub fn go_to_briefing() {
-  @run = none
-  forget()
+pub fn go_to_briefing() { set_aside(true) }
+
+pub fn go_back_to_debrief() { set_aside(false) }
+
+fn set_aside(is_set_aside: Bool) {
+  // This changes the screen and nothing else, so it can't reopen an exercise or touch a finding.
+  claim if old @run is some(was) {
+    identical(@run, some(Run { ..was, is_set_aside }))
+  } else {
+    @run is none
+  }
+
+  if edit @run is some(run) { run.is_set_aside = is_set_aside }
+
+  // If this can't be saved, a reload opens on the other screen, which is better than losing the
+  // report.
+  _ = try_to_save()
 }
 
 fn play(journal: Journal) -> Run {
@@ -76,7 +105,12 @@ fn play(journal: Journal) -> Run {
   var exercise = Exercise(plant(journal.assignment.level, journal.assignment.number))
   for command in journal.commands { exercise.apply(command) }
 
-  Run { assignment: journal.assignment, commands: journal.commands, exercise }
+  Run {
+    assignment: journal.assignment,
+    commands: journal.commands,
+    exercise,
+    is_set_aside: journal.is_set_aside,
+  }
 }
 
 fn resume() -> Run? {
@@ -86,9 +120,10 @@ fn resume() -> Run? {
 
 // The exercise goes on if it can't be saved, but a reload mustn't bring back an older stage of it.
 fn save() {
-  current = @run else return
-  journal = Journal { assignment: current.assignment, commands: current.commands }
-  if not Storage.set(:tab, journal_key, json.encode(journal)) { forget() }
+  if not try_to_save() { _ = Storage.set(:tab, journal_key, none) }
 }
 
-fn forget() { _ = Storage.set(:tab, journal_key, none) }
+fn try_to_save() -> Bool {
+  Run { assignment, commands, is_set_aside, .. } = @run else return false
+  Storage.set(:tab, journal_key, json.encode(Journal { assignment, commands, is_set_aside }))
+}

@@ -1,4 +1,4 @@
-import test_tabs { BrowserTab, css, open_blank_tab }
+import test_tabs { BrowserTab, css, open_blank_tab, open_tab }
 import ./tester { begin, finish, heard, lift, press, report }
 
 with test_tabs
@@ -148,4 +148,75 @@ test "the briefing and the debrief are left without a question" {
   tab.click("Try another form")
   tab.reload()
   expect tab.browser_messages() == []
+}
+
+const back = "Back to your last debrief"
+
+fn debrief_of_a_guess() -> BrowserTab {
+  tab = begin("First audit", 3)
+  press(tab, "f f f f f")
+  report(tab, "Silent error")
+  finish(tab)
+  tab
+}
+
+test "the last debrief can be gone back to, just as it was, and only in its own tab" {
+  set_time_limit(120s)
+  tab = debrief_of_a_guess()
+  debrief = tab.screen()
+  tab.click("Download the report")
+  tab.click("Try another form")
+  if each(false, true) { tab.reload() }
+  press(tab, "f r escape")
+  expect tab.is_visible("Start the exercise")
+  other = open_tab("/")
+  expect other.is_visible("Start the exercise") and not other.is_visible(back)
+
+  tab.click(back)
+  press(tab, "f r escape")
+  expect tab.screen() == debrief and tab.is_focused(css("h1"))
+  tab.click("Download the report")
+  expect tab.downloads()[1].text() == tab.downloads()[0].text()
+  tab.reload()
+  expect tab.screen() == debrief
+}
+
+test "the next exercise takes the last debrief's place" {
+  set_time_limit(120s)
+  tab = debrief_of_a_guess()
+  tab.click("Try another form")
+  tab.type("Form number", "6")
+  tab.click("Start the exercise")
+  if each(false, true) { tab.reload() }
+  expect not tab.is_visible(back) and tab.is_visible("Your findings (0)")
+  finish(tab)
+  tab.click("Try another form")
+  tab.click(back)
+  expect tab.is_visible("Lights on · First audit, form 6")
+  expect tab.is_visible("You found 0 of 3 barriers")
+}
+
+test "a debrief isn't lost if storage fills up before it's left" {
+  set_time_limit(120s)
+  tab = debrief_of_a_guess()
+  tab.set_storage_full(true)
+  tab.click("Try another form")
+  tab.click(back)
+  tab.click("Try another form")
+  tab.reload()
+  if tab.is_visible(back) { tab.click(back) }
+  expect tab.is_visible("You found 1 of 3 barriers")
+}
+
+test "an exercise that was saved before a debrief could be set aside still resumes" {
+  older_journal = `{"assignment":{"level":"first_audit","number":6},"commands":[`
+    + `{"perform":{"move":["field","forward"]}},{"perform":{"move":["field","forward"]}},`
+    + `{"report":[2,"missing_label",""]},`
+    + `{"perform":{"type_in":"x"}},{"perform":{"move":["line","backward"]}}]}`
+  tab = open_blank_tab()
+  tab.store(:tab, journal_key, older_journal)
+  tab.visit("/")
+  expect heard(tab) == "Full name, edit, blank, required" and tab.is_visible("Your findings (1)")
+  finish(tab)
+  expect tab.is_visible("You found 1 of 3 barriers")
 }
