@@ -11,6 +11,13 @@ test "the briefing's example loses its name with its label" {
   expect tab.texts(css(".piece")) == ["edit", "blank, required"]
 }
 
+test "the briefing says how hints are reached" {
+  tab = open_tab("/")
+  expect tab.texts(css(".about-hints")) == [
+    "A field's hint is a line of its own, and only the arrows reach it. That isn't a barrier here.",
+  ]
+}
+
 test "an exercise doesn't start without a good form number" {
   tab = open_tab("/")
   tab.type("Form number", each("", "0", "10000", "seven"))

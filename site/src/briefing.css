@@ -12,6 +12,7 @@
 
 h1 { margin: 0.75rem 0 1.25rem; font-size: clamp(2.4rem, 6vw, 4.25rem); line-height: 1.04; }
 .lead { color: var(--muted-foreground); font-size: 1.15rem; line-height: 1.6; }
+.about-hints { margin-top: 0.75rem; }
 .back { margin-top: 1.25rem; }
 
 .sample { overflow: hidden; border: 1px solid var(--border); border-radius: 1rem; }

@@ -16,6 +16,9 @@ pub view Briefing(has_debrief: Bool) {
         "ticket with only a pretend screen reader, and report what gets in your way. Then the "
         "lights come on, and you see where you went."
       </p>
+      <p class="about-hints muted">
+        "A field's hint is a line of its own, and only the arrows reach it. That isn't a barrier here."
+      </p>
       if has_debrief {
         <button class="back" on.click={session.go_back_to_debrief()}>
           <Icon name={icons.arrow_left}/> "Back to your last debrief"
