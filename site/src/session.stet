@@ -75,18 +75,20 @@ pub fn apply(command: Command) {
   save()
 }
 
-pub fn go_to_briefing() { set_aside(true) }
+// These two change only the screen, so they can't reopen an exercise or touch a finding.
+pub fn go_to_briefing() {
+  claim if old @run is some(was) { identical(@run, some(Run { ..was, is_set_aside: true })) }
 
-pub fn go_back_to_debrief() { set_aside(false) }
+  set_aside(true)
+}
+
+pub fn go_back_to_debrief() {
+  claim if old @run is some(was) { identical(@run, some(Run { ..was, is_set_aside: false })) }
+
+  set_aside(false)
+}
 
 fn set_aside(is_set_aside: Bool) {
-  // This changes the screen and nothing else, so it can't reopen an exercise or touch a finding.
-  claim if old @run is some(was) {
-    identical(@run, some(Run { ..was, is_set_aside }))
-  } else {
-    @run is none
-  }
-
   if edit @run is some(run) { run.is_set_aside = is_set_aside }
 
   // If this can't be saved, a reload opens on the other screen, which is better than losing the
