@@ -24,7 +24,7 @@ claim never uses Exercise.apply except [session.apply, session.play]
 
 claim never uses session.apply except [
   controls.perform,
-  controls.stop_typing,
+  controls.hand_in,
   controls.file_finding,
   controls.finish,
   notebook.Notebook,

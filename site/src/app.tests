@@ -28,7 +28,7 @@ test "an exercise doesn't start without a good form number" {
 test "the keys move through the form, and the transcript keeps what was said" {
   tab = begin("Warm-up", 12)
   expect tab.is_visible("Warm-up, form 12") and tab.is_focused(css("#reader"))
-  press(tab, "down k h f tab shift+tab shift+h shift+k up shift+f s")
+  press(tab, "down k h f tab shift+tab enter shift+h shift+k up shift+f s")
   expect tab.texts(css(".line")) == [
     "New expense claim, heading level 1",
     "Claim for one expense at a time, text",
@@ -111,7 +111,7 @@ test "while typing, letters are text, and Tab keeps them and moves on" {
   press(tab, "f enter h space k f tab")
   expect tab.texts(css(".line")).last() == "Full name, edit, h kf, required"
   expect heard(tab) == "Staff number, edit, blank, required"
-  press(tab, "shift+f enter backspace s enter")
+  press(tab, "shift+tab end backspace s enter")
   expect heard(tab) == "Full name, edit, h ks, required"
 }
 

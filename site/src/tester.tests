@@ -24,6 +24,15 @@ pub fn press(tab: BrowserTab, keys: Str) {
 
 pub fn heard(tab: BrowserTab) -> Text { tab.texts(css(".spoken")).join("\n") }
 
+// Presses a key for each of the text's characters, wherever the focus is.
+pub fn type_keys(tab: BrowserTab, text: Str) {
+  for letter in text.chars {
+    tab.press(if letter == ' ' { "space" } else { "{letter}" })
+  }
+}
+
+pub fn announcement_count(tab: BrowserTab) -> Text { tab.texts(css(".stats dd"))[2] }
+
 // Leaves the answer in the typing box, without handing it in.
 pub fn type_answer(tab: BrowserTab, text: Str) {
   tab.press("enter")

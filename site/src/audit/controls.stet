@@ -3,6 +3,7 @@ import widgets/shortcuts { Keys }
 import ../rules/barriers { Defect }
 import ../rules/earshot { Earshot }
 import ../rules/exercise { Gesture }
+import ../rules/modes { Mode }
 import ../rules/navigation { Direction, Stride }
 import ../session
 
@@ -26,9 +27,11 @@ pub table keys_for(stride: Stride, direction: Direction) -> Keys {
 const reader_only_keys: List<Text> = ["tab", "shift+tab", "enter", "space"]
 const keys_while_typing: List<Text> = ["tab", "shift+tab", "enter", "up", "down", "escape"]
 
-// This is what's being typed in the current field. It's none while letters are shortcuts.
-pub var draft: Text? = none
+pub var mode = Mode.browse
 pub var dialog: OpenDialog? = none
+
+// This tells one typing box from the next, when Tab goes straight from field to field.
+pub var box_number = 0
 
 // This is the step of an answer that had an error, if the latest gesture moved on as it was handed
 // in. It isn't saved, since a reload gives only the current element.
@@ -38,12 +41,15 @@ live is_under_way = session.stage is :audit(_, _)
 
 // Handles a key that's pressed anywhere on the page.
 pub fn press(event: KeyEvent, is_in_reader: Bool = false) {
+  // The page's handler would take a letter that the reader passed over for a shortcut.
+  if is_in_reader { event.stop_propagation() }
   keys = shortcuts.keys_of(event) else return
   if not @is_under_way or (reader_only_keys.has(keys) and not is_in_reader) { return }
-  if event.in_text_field and not keys_while_typing.has(keys) { return }
-  intent = intent_of(keys) else return
+
+  // The Space that opened the typing box may still be held, and mustn't type over the old answer.
+  if keys == "space" and event.repeat { event.prevent_default() }
+  intent = intent_of(keys, @mode, is_in_reader) else return
   event.prevent_default()
-  event.stop_propagation()
   if event.repeat and intent is not :perform(:move(_, _)) { return }
   match intent {
     :perform(gesture) => perform(gesture)
@@ -52,7 +58,16 @@ pub fn press(event: KeyEvent, is_in_reader: Bool = false) {
   }
 }
 
-fn intent_of(keys: Str) -> Intent? {
+fn intent_of(keys: Str, current: Mode, is_in_reader: Bool) -> Intent? {
+  // S is the way back to the reader, in either mode.
+  if keys == "s" and not is_in_reader { return :perform(:listen) }
+  match current {
+    :browse => shortcut_for(keys)
+    :typing(_) => if keys_while_typing.has(keys) { shortcut_for(keys) } else { none }
+  }
+}
+
+fn shortcut_for(keys: Str) -> Intent? {
   for stride in Stride.all {
     for direction in Direction.all {
       if keys == keys_for(stride, direction) { return :perform(:move(stride, direction)) }
@@ -68,22 +83,22 @@ fn intent_of(keys: Str) -> Intent? {
   }
 }
 
-pub fn perform(gesture: Gesture) {
+pub fn perform(asked: Gesture) {
   claim before session.apply(command) {
-    command == :perform(gesture) or command is :perform(:type_in(_))
+    command == :perform(asked) or command is :perform(:type_in(_))
   }
 
   :audit(_, Earshot { node, .. }) = session.stage else return
-  if gesture == :activate and node.role == :text_field {
-    if @draft is none { @draft = node.state.value } else { stop_typing() }
-  } else {
-    is_leaving_answer = @draft is not none and gesture is :move(_, _)
-    stop_typing()
+  is_leaving_answer = hand_in() and asked is :move(_, _)
+  if @mode.gesture_for(asked, node) is some(gesture) {
     @error_left = if is_leaving_answer { error_step() } else { none }
     session.apply(:perform(gesture))
   }
 
-  Window.focus(if @draft is none { "reader" } else { "draft" })
+  :audit(_, Earshot { node: reached, .. }) = session.stage else return
+  @mode = @mode.after(asked, reached)
+  if asked != :listen { @box_number += 1 }
+  Window.focus(if @mode is :typing(_) { "draft" } else { "reader" })
 }
 
 fn error_step() -> Int? {
@@ -96,17 +111,26 @@ pub fn first_given(latest: Int) -> Int {
   if @error_left == latest - 1 { latest - 1 } else { latest }
 }
 
-pub fn set_draft(text: Str) { @draft = text }
+pub fn set_draft(text: Str) { @mode = :typing(text) }
 
-// As in a real form, what was typed stays in the field however the tester leaves it.
-fn stop_typing() {
+// As in a real form, what was typed stays in the field however the tester leaves it. Returns
+// false if there was nothing new.
+fn hand_in() -> Bool {
   claim before session.apply(command) { command is :perform(:type_in(_)) }
 
-  if @draft.take() is some(text) { session.apply(:perform(:type_in(text))) }
+  :audit(_, Earshot { node, .. }) = session.stage else return false
+  answer = @mode.changed_answer(node) else return false
+  session.apply(:perform(:type_in(answer)))
+  true
+}
+
+fn leave_focus_mode() {
+  _ = hand_in()
+  @mode = :browse
 }
 
 pub fn open_dialog(which: OpenDialog) {
-  stop_typing()
+  leave_focus_mode()
   @dialog = which
 }
 
@@ -116,7 +140,7 @@ pub fn close_dialog(focus: Str = "reader") {
 }
 
 pub fn report_here() {
-  stop_typing()
+  leave_focus_mode()
   if session.stage is :audit(_, earshot) { open_dialog(:report(earshot.transcript.size - 1)) }
 }
 

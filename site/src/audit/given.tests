@@ -11,13 +11,13 @@ type Press = key(Text) | button(Text)
 // to, and the keys that lead back.
 const ways_to_leave: List<(Press, Text, Text)> = [
   (:key("tab"), "Pay with my salary, toggle button, pressed", "shift+f"),
-  (:key("shift+tab"), "Full name, edit, blank, required", "f"),
+  (:key("shift+tab"), "Full name, edit, blank, required", "down"),
   (:key("down"), "The five digits on your badge, without the letters, text", "up"),
   (:key("up"), "Full name, edit, blank, required", "f"),
   (:button("Next line"), "The five digits on your badge, without the letters, text", "up"),
   (:button("Previous line"), "Full name, edit, blank, required", "f"),
   (:button("Next tab stop"), "Pay with my salary, toggle button, pressed", "shift+f"),
-  (:button("Previous tab stop"), "Full name, edit, blank, required", "f"),
+  (:button("Previous tab stop"), "Full name, edit, blank, required", "down"),
   (:button("Next heading"), "The expense, heading level 2", "shift+h f f"),
   (:button("Previous heading"), "Your details, heading level 2", "f f"),
   (:button("Next field"), "Pay with my salary, toggle button, pressed", "shift+f"),
@@ -50,24 +50,33 @@ fn expect_given(tab: BrowserTab, lines: List<Text>) {
   expect tab.bounding_boxes(css("[aria-live] .piece.role")).size == lines.size
 }
 
+// Types a staff number that's different each time, since an unchanged one isn't handed in. Returns
+// the line that it will give.
+fn type_next_number(tab: BrowserTab, edit number: Int, has_error: Bool) -> Text {
+  number += 1
+  answer = if has_error { "x{number}" } else { number.zero_pad(5) }
+  if tab.count(css("#draft")) == 0 { press(tab, "enter") }
+  tab.type(css("#draft"), answer)
+  line = "Staff number, edit, {answer}, required"
+  if has_error { "{line}, invalid entry: Use exactly five digits" } else { line }
+}
+
 test "however an answer is handed in, its error is given once, and the current element last" {
   set_time_limit(120s)
-  (answer, line, has_error) = each(
-    ("x", "Staff number, edit, x, required, invalid entry: Use exactly five digits", true),
-    ("20417", "Staff number, edit, 20417, required", false),
-  )
+  has_error = each(true, false)
+  var number = 0
   tab = begin("Warm-up", 1)
   tab.click("Speak aloud")
   press(tab, "f f")
   for action in ways_to_stay {
-    type_answer(tab, answer)
+    line = type_next_number(tab, edit number, has_error)
     make(tab, action)
     expect_given(tab, [line])
     if tab.count(css("dialog")) > 0 { press(tab, "escape") }
   }
 
   for (action, next, way_back) in ways_to_leave {
-    type_answer(tab, answer)
+    line = type_next_number(tab, edit number, has_error)
     make(tab, action)
     expect_given(tab, if has_error { [line, next] } else { [next] })
     expect tab.texts(css(".line")).last() == line
@@ -92,6 +101,12 @@ test "an error that Enter has given isn't given again by Tab" {
   press(tab, "enter")
   expect_given(tab, [staff_error])
   press(tab, "tab")
+  expect_given(tab, [pay_button])
+}
+
+test "an error isn't given again as its field is passed through" {
+  tab = type_bad_staff_number()
+  press(tab, "tab shift+tab tab")
   expect_given(tab, [pay_button])
 }
 

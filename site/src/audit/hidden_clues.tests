@@ -76,6 +76,10 @@ test "no hidden clue is shown, spoken or put in an attribute before the debrief"
   exercise.apply(:perform(:move(:line, :backward)))
   exercise.apply(:perform(:activate))
 
+  // That leads to a field, in focus mode.
+  expect tab.value(css("#draft")) == "" and clues_on_page(tab, clues) == []
+  press(tab, "enter")
+
   for barrier in planted.filter(barrier => clue_of(barrier) is not none) {
     go_to(tab, edit exercise, barrier.part)
     expect heard(tab) == exercise.now().heard.text()

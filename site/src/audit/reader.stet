@@ -1,4 +1,5 @@
 // The pretend screen reader. It's given the announcements and the current role, and no more.
+import browser
 import icons { Icon }
 import ../rules/speech { Announcement, Role }
 import ./caption { Caption }
@@ -12,7 +13,7 @@ pub view Reader(transcript: List<Announcement>, first_given: Int, role: Role) {
   live latest = transcript.size - 1
 
   task keep_in_view {
-    restart on @latest, controls.draft, controls.dialog
+    restart on @latest, controls.mode, controls.dialog
 
     show_announcement()
   }
@@ -61,21 +62,29 @@ pub view Reader(transcript: List<Announcement>, first_given: Int, role: Role) {
       tabindex="-1"
       autofocus
       on.keydown={controls.press(event, is_in_reader: true)}
+      on.focus={if controls.mode is :typing(_) { Window.focus("draft") }}
     >
       <div id="announcement" aria-live="polite">
         <div id="announcement-start"></div>
         for step in first_given..=@latest { <Caption heard={transcript[step]}/> }
       </div>
-      if controls.draft is some(draft) {
+      if controls.mode is :typing(draft) {
         <label class="prompt">
           "Type, and then press Enter"
           <input
             id="draft"
+            key={controls.box_number}
             maxlength="40"
             autocomplete="off"
             spellcheck="false"
             value={draft}
-            on.input={controls.set_draft(value)}
+            on.mount={element.select()}
+            on.input={
+              controls.set_draft(value)
+
+              // Typing over the old answer may leave it the same, which the task wouldn't notice.
+              show_announcement()
+            }
           />
         </label>
       } else {

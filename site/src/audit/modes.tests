@@ -1,0 +1,115 @@
+// How focus mode starts and ends, and what the keys do in it.
+import test_tabs { BrowserTab, css }
+import ../tester { announcement_count, begin, choose, fill, finish, heard, press, type_keys }
+
+with test_tabs
+
+fn is_typing(tab: BrowserTab) -> Bool { tab.count(css("#draft:focus")) == 1 }
+
+test "a tester can Tab to a field and type, and what's typed replaces the old answer" {
+  set_time_limit(120s)
+  tab = begin("Warm-up", 1)
+  press(tab, "tab tab")
+  type_keys(tab, "Robin Okafor")
+  press(tab, "tab")
+  type_keys(tab, "20417")
+  press(tab, "shift+tab")
+  expect heard(tab) == "Full name, edit, Robin Okafor, required"
+  expect tab.value(css("#draft")) == "Robin Okafor"
+  press(tab, "r o tab 7 enter")
+  expect tab.texts(css(".line"))[6..] == [
+    "Full name, edit, Robin Okafor, required",
+    "Full name, edit, ro, required",
+    "Staff number, edit, 20417, required",
+  ]
+  expect heard(tab).starts_with("Staff number, edit, 7, required") and not is_typing(tab)
+}
+
+test "passing through fields hands nothing in, and sets off no error" {
+  set_time_limit(120s)
+  tab = begin("First audit", 3)
+  for _ in 0..7 { press(tab, "tab") }
+  for _ in 0..5 { press(tab, "shift+tab") }
+  expect heard(tab) == "Full name, edit, blank, required" and is_typing(tab)
+  press(tab, "enter")
+  expect not is_typing(tab) and not tab.screen().contains("invalid")
+  finish(tab)
+  expect announcement_count(tab) == "13"
+  expect tab.has_text(css(".trigger"), "You never set it off.")
+}
+
+test "spaces at an answer's ends don't change it, and nor does typing it again" {
+  set_time_limit(120s)
+  tab = begin("Warm-up", 1)
+  press(tab, "tab tab space space tab x enter")
+  press(tab, "enter space x space tab shift+tab end space escape")
+  expect tab.texts(css(".line, .spoken"))[2..] == [
+    "Full name, edit, blank, required",
+    "Staff number, edit, blank, required",
+    "Staff number, edit, x, required, invalid entry: Use exactly five digits",
+    "Pay with my salary, toggle button, pressed",
+    "Staff number, edit, x, required, invalid entry: Use exactly five digits",
+  ]
+}
+
+test "an answer that's wiped out is handed in" {
+  tab = begin("Warm-up", 1)
+  press(tab, "tab tab x enter enter backspace enter")
+  expect heard(tab) == "Full name, edit, blank, required, invalid entry: Tell us who you are"
+}
+
+test "a held Space opens the typing box, and leaves the old answer in it" {
+  tab = begin("Warm-up", 1)
+  press(tab, "f")
+  fill(tab, "Robin")
+  tab.key_down("space")
+  for _ in 0..3 { tab.key_repeat("space") }
+  tab.key_up("space")
+  expect tab.value(css("#draft")) == "Robin"
+}
+
+test "a refused claim starts focus mode, and one Escape opens the way out" {
+  set_time_limit(120s)
+  tab = begin("First audit", 6)
+  press(tab, "shift+f enter")
+  expect heard(tab) == "Full name, edit, blank, required, invalid entry: Tell us who you are"
+  type_keys(tab, "Robin")
+  press(tab, "escape")
+  choose(tab, "Carry on")
+  expect heard(tab) == "Full name, edit, Robin, required" and not is_typing(tab)
+}
+
+test "any other move, any dialog and a reload end focus mode" {
+  set_time_limit(120s)
+  tab = begin("Warm-up", 1)
+
+  // Each of these ends on a text field.
+  press(tab, "tab tab down")
+  expect tab.count(css("#draft")) == 0
+  for button in ["Previous field", "Next line", "Report line 1", "Report a barrier", "Way out"] {
+    press(tab, "enter")
+    expect is_typing(tab)
+    tab.click(button)
+    if tab.count(css("dialog")) > 0 { press(tab, "escape") }
+    expect tab.texts(css(".piece.role")) == ["edit"] and tab.count(css("#draft")) == 0
+  }
+
+  tab.click("Previous tab stop")
+  expect is_typing(tab)
+  tab.reload()
+  expect heard(tab) == "Full name, edit, blank, required" and tab.count(css("#draft")) == 0
+}
+
+test "typing goes on after Say it again, a click on the panel, or S from outside it" {
+  set_time_limit(120s)
+  tab = begin("Warm-up", 1)
+  press(tab, "tab tab a space")
+  tab.click("Say it again")
+  expect heard(tab) == "Full name, edit, a, required"
+  press(tab, "h")
+  tab.click(css(".piece.name"))
+  press(tab, "f")
+  tab.click(css("#task-title"))
+  press(tab, "h f k r s r enter")
+  expect heard(tab) == "Full name, edit, a hfr, required"
+}
