@@ -27,7 +27,7 @@ test "a reload plays every kind of command again" {
   report(tab, "Focus trap", note: "stuck")
   tab.click("Withdraw finding 1, Silent error")
   lift(tab)
-  press(tab, "f f enter")
+  press(tab, "f f enter down")
   record = css(".line, .spoken, .notebook li")
   before = tab.texts(record)
   tab.reload()
@@ -219,4 +219,34 @@ test "an exercise that was saved before a debrief could be set aside still resum
   expect heard(tab) == "Full name, edit, blank, required" and tab.is_visible("Your findings (1)")
   finish(tab)
   expect tab.is_visible("You found 1 of 3 barriers")
+}
+
+fn resume_warm_up(gestures: List<Text>) -> BrowserTab {
+  commands = gestures.map(gesture => `{"perform":` + gesture + "}").join(",")
+  tab = open_blank_tab()
+  tab.store(
+    :tab,
+    journal_key,
+    `{"assignment":{"level":"warm_up","number":1},"commands":[`
+      + commands
+      + `],"is_set_aside":false}`,
+  )
+  tab.visit("/")
+  tab
+}
+
+const next_field = `{"move":["field","forward"]}`
+
+test "an exercise in which Enter stepped through the options still resumes" {
+  tab = resume_warm_up(List.filled(6, next_field) + List.filled(3, `"activate"`))
+  expect tab.texts(css(".line, .spoken"))[7..]
+    == ["Meals", "Hotel", "Travel"].map(option => "Category, combo box, {option}, required")
+  press(tab, "down")
+  expect heard(tab) == "Amount, edit, blank, required"
+}
+
+test "an exercise in which an unchanged answer was handed in resumes with its error" {
+  tab = resume_warm_up([next_field, `{"type_in":""}`])
+  expect heard(tab) == "Full name, edit, blank, required, invalid entry: Tell us who you are"
+  expect tab.count(css(".line")) == 2
 }

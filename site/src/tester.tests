@@ -53,7 +53,7 @@ pub fn fill_claim(tab: BrowserTab, date: Str) {
   fill(tab, "20417")
   press(tab, "h f")
   fill(tab, date)
-  press(tab, "f enter enter enter f")
+  press(tab, "f enter t enter f")
   fill(tab, "48.60")
   press(tab, "h f enter h h up up space down")
 }

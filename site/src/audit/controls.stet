@@ -64,6 +64,8 @@ fn intent_of(keys: Str, current: Mode, is_in_reader: Bool) -> Intent? {
   match current {
     :browse => shortcut_for(keys)
     :typing(_) => if keys_while_typing.has(keys) { shortcut_for(keys) } else { none }
+    :choosing if keys_while_typing.has(keys) or keys == "space" => shortcut_for(keys)
+    :choosing => :perform(:choose(try modes.option_for(keys.strip_prefix("shift+") else keys)))
   }
 }
 
@@ -85,7 +87,9 @@ fn shortcut_for(keys: Str) -> Intent? {
 
 pub fn perform(asked: Gesture) {
   claim before session.apply(command) {
-    command == :perform(asked) or command is :perform(:type_in(_))
+    command == :perform(asked)
+      or command is :perform(:type_in(_))
+      or (asked is :move(:line, _) and command is :perform(:choose(_)))
   }
 
   :audit(_, Earshot { node, .. }) = session.stage else return

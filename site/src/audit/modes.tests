@@ -113,3 +113,66 @@ test "typing goes on after Say it again, a click on the panel, or S from outside
   press(tab, "h f k r s r enter")
   expect heard(tab) == "Full name, edit, a hfr, required"
 }
+
+fn category_line(option: Str) -> Text { "Category, combo box, {option}, required" }
+
+test "in the combo box, the arrows and first letters choose, and other letters do nothing" {
+  set_time_limit(120s)
+  tab = begin("Warm-up", 1)
+  press(tab, "f f f f f f enter up h r down down down enter h")
+  expect tab.texts(css(".line"))[6..]
+    == ["nothing selected", "Meals", "Hotel", "Travel", "Equipment", "Equipment"].map(category_line)
+  expect heard(tab) == "Proof of purchase, heading level 2"
+  finish(tab)
+  expect announcement_count(tab) == "13"
+}
+
+test "the keypad's Line and Activate buttons choose and leave, and its others move" {
+  set_time_limit(120s)
+  tab = begin("Warm-up", 1)
+  press(tab, "h h f f")
+  for button in [
+    "Activate", "Next line", "Previous line", "Say it again", "Next line", "Previous line",
+    "Activate", "Next line", "Previous tab stop", "Next line", "Next heading",
+  ] {
+    tab.click(button)
+  }
+
+  expect tab.texts(css(".line"))[5..]
+    == ["Meals", "Meals", "Meals", "Hotel", "Meals"].map(category_line)
+      + ["Amount, edit, blank, required", category_line("Meals"), category_line("Hotel")]
+  expect heard(tab) == "Proof of purchase, heading level 2"
+}
+
+test "in focus mode, no letter moves the cursor or opens a dialog" {
+  set_time_limit(120s)
+  letters = each("abcdefghijklmnopqrstuvwxyz", "ABCDEFGHIJKLMNOPQRSTUVWXYZ")
+  tab = begin("Warm-up", 1)
+  press(tab, "h h tab")
+  type_keys(tab, letters)
+  expect tab.value(css("#draft")) == letters and tab.count(css(".line")) == 3
+  press(tab, "tab")
+  type_keys(tab, letters)
+  expect tab.texts(css(".line, .spoken"))[5..]
+    == ["nothing selected", "Equipment", "Hotel", "Meals", "Travel"].map(category_line)
+  press(tab, "shift+h shift+f shift+k space shift+h")
+  expect tab.texts(css(".line, .spoken"))[10..]
+    == [category_line("Hotel"), "The expense, heading level 2"]
+}
+
+test "the whole claim can be made by Tab and typing" {
+  set_time_limit(120s)
+  tab = begin("Warm-up", 1)
+  for (keys, answer) in [
+    ("tab tab", "Robin Okafor"), ("tab", "20417"), ("tab tab tab", "4/1/2027"), ("tab", "t"),
+    ("tab", "48.60"),
+  ] {
+    press(tab, keys)
+    type_keys(tab, answer)
+  }
+
+  press(tab, "tab tab tab tab enter tab tab tab tab tab space tab enter")
+  expect heard(tab) == "Your claim has been sent, alert"
+  finish(tab)
+  expect tab.texts(css(".stats dd"))[2..] == ["27", "Sent correctly"]
+}

@@ -88,7 +88,9 @@ pub view Reader(transcript: List<Announcement>, first_given: Int, role: Role) {
           />
         </label>
       } else {
-        <p class="prompt when-focused">{prompt_for(role)}</p>
+        <p class="prompt when-focused">
+          if controls.mode == :choosing { "Press ↓, ↑ or a letter to choose." } else { {prompt_for(role)} }
+        </p>
         <p class="prompt when-unfocused">
           "Press S, or click this panel, to come back to the reader."
         </p>
@@ -106,7 +108,7 @@ fn show_announcement() {
 
 table prompt_for(role: Role) -> Str {
   :text_field                               => "Press Enter to type here."
-  :combo_box                                => "Press Enter for the next option."
+  :combo_box                                => "Press Enter to choose an option."
   :checkbox                                 => "Press Space to tick or clear it."
   :file_button or :toggle_button or :button => "Press Enter to use it."
   :link                                     => "Links don't leave the form in this exercise."

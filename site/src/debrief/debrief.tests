@@ -30,7 +30,7 @@ test "a claim that's changed counts as it was last sent" {
 
 test "the form is uncovered as it was left, with the error that was never heard" {
   tab = begin("First audit", 3)
-  press(tab, "h h f enter 4 tab enter")
+  press(tab, "h h f enter 4 tab down")
   expect tab.count(css(".form")) == 0
   finish(tab)
   expect tab.texts(css(".invalid .label")) == ["Date of expense *"]

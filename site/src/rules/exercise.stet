@@ -3,13 +3,20 @@ import json { Json }
 import ./barriers { Barrier, Defect }
 import ./exposure { expose }
 import ./findings { Finding }
-import ./form { Form }
+import ./form { Category, Form }
 import ./navigation { Direction, Stride, destination, landing_after, trap_around }
 import ./parts { Part, Widget }
 import ./speech { Announcement, Node, State, announce }
 
 // These are the things that can be done in the reader. Each one gets one announcement.
-pub type Gesture = listen | move(Stride, Direction) | activate | type_in(Text) | lift
+pub type Gesture =
+  | listen
+  | move(Stride, Direction)
+  | activate
+  | type_in(Text)
+  | lift
+  | choose(Category)
+
 Gesture is Json
 
 // A report names a step and not a part, since a step is all that the tester can point at.
@@ -187,10 +194,10 @@ fn Exercise.report(edit self, at: Int, defect: Defect, note: Str) {
 fn step_after(previous: Step, planted: [Barrier], gesture: Gesture) -> Step {
   claim result.gesture == gesture
 
-  // Only typing and activating change the form, so a lift costs no answer.
+  // Only typing, choosing and activating change the form, so a lift costs no answer.
   claim if gesture is :listen | :move(_, _) | :lift { identical(result.form, previous.form) }
 
-  // Those two change no answer or switch but the one at the cursor.
+  // Those three change no answer or switch but the one at the cursor.
   claim every other: Part {
     other == previous.part or result.form.answer(other) == previous.form.answer(other)
   }
@@ -213,6 +220,7 @@ fn step_after(previous: Step, planted: [Barrier], gesture: Gesture) -> Step {
     :listen => {}
     :move(stride, direction) => part = destination(form, planted, part, stride, direction)
     :type_in(text) => form.type_in(part, text)
+    :choose(option) => form.choose(part, option)
     :lift => part = landing_after(part)
     :activate => {
       form.activate(part)

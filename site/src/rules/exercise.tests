@@ -18,7 +18,7 @@ fn send_claim(edit exercise: Exercise, amount: Str) {
   do_at(edit exercise, :full_name, :type_in("Robin Okafor"))
   do_at(edit exercise, :staff_number, :type_in("20417"))
   do_at(edit exercise, :date, :type_in("04/01/2027"))
-  for _ in 0..3 { do_at(edit exercise, :category, :activate) }
+  do_at(edit exercise, :category, :choose(:travel))
   do_at(edit exercise, :amount, :type_in(amount))
   for part in [Part.receipt, :declaration, :send] { do_at(edit exercise, part, :activate) }
 }

@@ -1,10 +1,20 @@
 // How the hidden form behaves for someone who can see it. Barriers change none of this. They only
 // change what reaches the screen reader, and where its cursor can go.
+import json { Json }
 import time
 import unicode
 import ./parts { Part, Widget }
 
-const categories: List<Text> = ["Meals", "Hotel", "Travel", "Equipment"]
+// These are the options of the form's one combo box.
+pub table Category | label: Str {
+  meals            | "Meals"
+  hotel            | "Hotel"
+  travel           | "Travel"
+  equipment        | "Equipment"
+}
+
+Category is Json
+
 const receipt_file = "rail-ticket.jpg"
 const ticked = "yes"
 
@@ -42,11 +52,16 @@ pub fn Form.type_in(edit self, part: Part, text: Str) {
   if part.role == :text_field { @set_answer(part, unicode.trim(text)) }
 }
 
+pub fn Form.choose(edit self, part: Part, option: Category) {
+  if part.role == :combo_box and @answer(part) != option.label { @set_answer(part, option.label) }
+}
+
 // Does what a click on the part would do.
 pub fn Form.activate(edit self, part: Part) {
   match part.role {
     :link => _ = @visited.add(part)
-    :combo_box => @set_answer(part, category_after(@answer(part)))
+    // The reader no longer asks for this, but an older saved exercise may.
+    :combo_box => @set_answer(part, category_after(@answer(part)).label)
     :checkbox => @set_answer(part, if @is_on(part) { "" } else { ticked })
     :file_button => @set_answer(part, receipt_file)
     :toggle_button => @press(part)
@@ -72,9 +87,13 @@ fn Form.send(edit self) {
   @is_confirmed = Part.all.all(part => problem_with(part, @answer(part)) is none)
 }
 
-fn category_after(current: Str) -> Text {
-  at = categories.find_where(category => category == current) else return categories[0]
-  categories[(at + 1) % categories.size]
+pub fn category_named(label: Str) -> Category? {
+  Category.all.first_where(category => category.label == label)
+}
+
+fn category_after(current: Str) -> Category {
+  category = category_named(current) else return Category.all[0]
+  Category.all[(Int(category) + 1) % Category.all.size]
 }
 
 // No message names its question, since that would give a missing label away.

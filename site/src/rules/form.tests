@@ -36,6 +36,13 @@ test "one bad answer stops the claim" {
   expect not form.is_confirmed
 }
 
+test "a choice undoes a confirmation only if it changes the answer" (option: Category) {
+  var form = filled_form()
+  form.activate(:send)
+  form.choose(:category, option)
+  expect form.answer(:category) == option.label and form.is_confirmed == (option == :travel)
+}
+
 test "the categories go round" {
   var form = Form()
   for expected in ["Meals", "Hotel", "Travel", "Equipment", "Meals"] {
