@@ -31,6 +31,8 @@ pub fn type_keys(tab: BrowserTab, text: Str) {
   }
 }
 
+pub fn mode(tab: BrowserTab) -> Text { tab.texts(css("#mode .badge")).join("\n") }
+
 pub fn announcement_count(tab: BrowserTab) -> Text { tab.texts(css(".stats dd"))[2] }
 
 // Leaves the answer in the typing box, without handing it in.

@@ -27,6 +27,7 @@ pub view Audit(assignment: Assignment, earshot: Earshot) {
       <VoiceSwitch
         step={@latest}
         lines={earshot.transcript[@first_given..].map(line => line.text())}
+        mode={controls.mode.title()}
       />
       <Key
         id="way-out"

@@ -37,6 +37,9 @@ pub var box_number = 0
 // in. It isn't saved, since a reload gives only the current element.
 var error_left: Int? = none
 
+// This is the latest step when the mode last changed, unless there has been a gesture since.
+pub var mode_changed_at: Int? = none
+
 live is_under_way = session.stage is :audit(_, _)
 
 // Handles a key that's pressed anywhere on the page.
@@ -96,13 +99,22 @@ pub fn perform(asked: Gesture) {
   is_leaving_answer = hand_in() and asked is :move(_, _)
   if @mode.gesture_for(asked, node) is some(gesture) {
     @error_left = if is_leaving_answer { error_step() } else { none }
+    @mode_changed_at = none
     session.apply(:perform(gesture))
   }
 
   :audit(_, Earshot { node: reached, .. }) = session.stage else return
-  @mode = @mode.after(asked, reached)
+  set_mode(@mode.after(asked, reached))
   if asked != :listen { @box_number += 1 }
   Window.focus(if @mode is :typing(_) { "draft" } else { "reader" })
+}
+
+fn set_mode(next: Mode) {
+  if next.title() != @mode.title() and session.stage is :audit(_, earshot) {
+    @mode_changed_at = earshot.transcript.size - 1
+  }
+
+  @mode = next
 }
 
 fn error_step() -> Int? {
@@ -130,7 +142,7 @@ fn hand_in() -> Bool {
 
 fn leave_focus_mode() {
   _ = hand_in()
-  @mode = :browse
+  set_mode(:browse)
 }
 
 pub fn open_dialog(which: OpenDialog) {

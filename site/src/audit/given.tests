@@ -1,6 +1,6 @@
 // What one key or button gives to the voice, the caption and the live region.
 import test_tabs { BrowserTab, css }
-import ../tester { begin, choose, finish, heard, press, type_answer }
+import ../tester { announcement_count, begin, choose, finish, heard, press, type_answer, type_keys }
 import ./voice { FakeVoice, Voice }
 
 with test_tabs, Voice = FakeVoice {}
@@ -44,11 +44,16 @@ fn said_in_full() -> List<Text> {
   Voice.say.calls.filter(call => call.start_index > cut_off_at).map(call => call.args.text)
 }
 
-fn expect_given(tab: BrowserTab, lines: List<Text>) {
-  expect said_in_full() == lines
-  expect tab.texts(css("[aria-live] .spoken")) == lines
+// `modes` are the names that the voice has given since the lines. The live region has the last.
+fn expect_given(tab: BrowserTab, lines: List<Text>, modes: List<Text> = []) {
+  expect said_in_full() == lines + modes
+  expect tab.texts(css("[aria-live] :is(.spoken, .new-mode)"))
+    == lines + modes[max(0, modes.size - 1)..]
   expect tab.bounding_boxes(css("[aria-live] .piece.role")).size == lines.size
 }
+
+const browse = "Browse mode"
+const focus = "Focus mode"
 
 // Types a staff number that's different each time, since an unchanged one isn't handed in. Returns
 // the line that it will give.
@@ -71,17 +76,22 @@ test "however an answer is handed in, its error is given once, and the current e
   for action in ways_to_stay {
     line = type_next_number(tab, edit number, has_error)
     make(tab, action)
-    expect_given(tab, [line])
+    expect_given(tab, [line], modes: if action == :button("Say it again") { [] } else { [browse] })
     if tab.count(css("dialog")) > 0 { press(tab, "escape") }
   }
 
   for (action, next, way_back) in ways_to_leave {
     line = type_next_number(tab, edit number, has_error)
     make(tab, action)
-    expect_given(tab, if has_error { [line, next] } else { [next] })
+    is_in_next_field = action is :key("shift+tab") | :button("Previous tab stop")
+    expect_given(
+      tab,
+      if has_error { [line, next] } else { [next] },
+      modes: if is_in_next_field { [] } else { [browse] },
+    )
     expect tab.texts(css(".line")).last() == line
     press(tab, way_back)
-    expect_given(tab, [line])
+    expect_given(tab, [line], modes: if is_in_next_field { [browse] } else { [] })
   }
 }
 
@@ -99,7 +109,7 @@ fn type_bad_staff_number() -> BrowserTab {
 test "an error that Enter has given isn't given again by Tab" {
   tab = type_bad_staff_number()
   press(tab, "enter")
-  expect_given(tab, [staff_error])
+  expect_given(tab, [staff_error], modes: [browse])
   press(tab, "tab")
   expect_given(tab, [pay_button])
 }
@@ -107,7 +117,36 @@ test "an error that Enter has given isn't given again by Tab" {
 test "an error isn't given again as its field is passed through" {
   tab = type_bad_staff_number()
   press(tab, "tab shift+tab tab")
-  expect_given(tab, [pay_button])
+  expect_given(tab, [pay_button], modes: [browse])
+}
+
+test "a new mode is named last, and that isn't an announcement" {
+  set_time_limit(120s)
+  tab = begin("Warm-up", 1)
+  tab.click("Speak aloud")
+  tab.click(css("#reader"))
+  press(tab, "tab tab tab")
+  type_keys(tab, "LF-20417")
+  press(tab, "tab")
+  expect_given(tab, [staff_error, pay_button], modes: [browse])
+  press(tab, "shift+tab")
+  expect_given(tab, [staff_error], modes: [focus])
+  type_keys(tab, "20417")
+  press(tab, "enter")
+  expect_given(tab, ["Staff number, edit, 20417, required"], modes: [browse])
+  press(tab, "enter enter")
+  expect_given(tab, ["Staff number, edit, 20417, required"], modes: [browse, focus, browse])
+  expect not tab.has_text(css(".history"), "mode")
+  finish(tab)
+  expect announcement_count(tab) == "8"
+}
+
+test "turning the voice on gives the current line, and no mode's name" {
+  tab = type_bad_staff_number()
+  tab.click("Speak aloud")
+  tab.click("Activate")
+  tab.click("Speak aloud")
+  expect said_in_full() == [staff_error]
 }
 
 test "S and a reload give only the current element" {
@@ -128,7 +167,11 @@ test "an unlabeled field's error is given without its label, and R quotes the cu
   tab.click("Speak aloud")
   press(tab, "f f enter x up")
   name_line = "Full name, edit, blank, required"
-  expect_given(tab, ["edit, x, required, invalid entry: Use exactly five digits", name_line])
+  expect_given(
+    tab,
+    ["edit, x, required, invalid entry: Use exactly five digits", name_line],
+    modes: [browse],
+  )
   press(tab, "r")
   expect tab.texts(css("dialog .quote")) == [name_line]
   expect not tab.screen().contains("Staff number") and not tab.has_text(css("body"), "Staff number")
@@ -137,9 +180,9 @@ test "an unlabeled field's error is given without its label, and R quotes the cu
 test "both lines stay while the next answer is typed, and go when that's handed in" {
   tab = type_bad_staff_number()
   press(tab, "up enter r o")
-  expect_given(tab, [staff_error, "Full name, edit, blank, required"])
+  expect_given(tab, [staff_error, "Full name, edit, blank, required"], modes: [browse, focus])
   press(tab, "enter")
-  expect_given(tab, ["Full name, edit, ro, required"])
+  expect_given(tab, ["Full name, edit, ro, required"], modes: [browse])
 }
 
 test "an error that was left isn't carried into the next exercise" {
@@ -151,7 +194,7 @@ test "an error that was left isn't carried into the next exercise" {
   choose(tab, "Warm-up")
   tab.click("Start the exercise")
   for _ in 0..5 {
-    expect tab.count(css(".caption")) == 1
+    expect tab.count(css(".caption")) == 1 and tab.count(css(".new-mode")) == 0
     press(tab, "down")
   }
 }
@@ -171,7 +214,8 @@ test "leaving a silent error looks and sounds just like leaving a good answer" {
     press(tab, way_in)
     type_answer(tab, answer)
     make(tab, action)
-    expect said_in_full() == [heard(tab)]
+    expect_given(tab, [heard(tab)], modes: if action == :key("tab") { [] } else { [browse] })
+    expect tab.count(css(".spoken")) == 1
     (said_in_full(), tab.screen().replace(answer, "…"), tab.bounding_boxes(css(".console *")))
   })
 

@@ -5,7 +5,7 @@ import ../tester { choose, press, type_answer, windows }
 with test_tabs
 
 const line_height = 28.0
-const gap_above_prompt = 12.0
+const gap = 12.0
 const one_frame = 20ms
 
 // The briefing is taller than a small window, so this leaves the page scrolled down to Start.
@@ -39,17 +39,20 @@ test "in a small window, the top bar covers neither the announcement nor the typ
   expect_in_view(tab, tab.bounding_box(css(".piece.name", text: "Staff number")), height)
 }
 
-// The announcement and any typing box are wholly in view if there's room, and otherwise the box and
-// the announcement's first line are.
+// The mode and any typing box are in view. So is the whole announcement if there's room, and
+// otherwise its first line.
 fn expect_readable(tab: BrowserTab, height: Int) {
   captions = tab.bounding_boxes(css(".caption"))
   whole = BoundingBox { ..captions[0], height: bottom(captions[captions.size - 1]) - captions[0].y }
   var room = F64(height) - bottom(tab.bounding_box(css(".audit > header")))
   var shown_until = F64(height)
+  mode = tab.bounding_box(css("#mode"))
+  expect_in_view(tab, mode, height)
+  room -= mode.height + gap
   if tab.count(css("#draft")) > 0 {
     expect_in_view(tab, tab.bounding_box(css("#draft")), height)
     prompt = tab.bounding_box(css(".prompt"))
-    room -= prompt.height + gap_above_prompt
+    room -= prompt.height + gap
     shown_until = prompt.y
   }
 

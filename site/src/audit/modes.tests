@@ -1,6 +1,6 @@
 // How focus mode starts and ends, and what the keys do in it.
 import test_tabs { BrowserTab, css }
-import ../tester { announcement_count, begin, choose, fill, finish, heard, press, type_keys }
+import ../tester { announcement_count, begin, choose, fill, finish, heard, mode, press, type_keys }
 
 with test_tabs
 
@@ -28,11 +28,17 @@ test "a tester can Tab to a field and type, and what's typed replaces the old an
 test "passing through fields hands nothing in, and sets off no error" {
   set_time_limit(120s)
   tab = begin("First audit", 3)
-  for _ in 0..7 { press(tab, "tab") }
+  expect tab.texts(css("#mode")) == ["Browse mode"]
+  for expected in ["Browse", "Focus", "Focus", "Browse", "Browse", "Focus", "Focus"] {
+    press(tab, "tab")
+    expect mode(tab) == "{expected} mode"
+  }
+
+  expect tab.texts(css("#mode span")) == ["Press Enter to leave."]
   for _ in 0..5 { press(tab, "shift+tab") }
   expect heard(tab) == "Full name, edit, blank, required" and is_typing(tab)
   press(tab, "enter")
-  expect not is_typing(tab) and not tab.screen().contains("invalid")
+  expect mode(tab) == "Browse mode" and not tab.screen().contains("invalid")
   finish(tab)
   expect announcement_count(tab) == "13"
   expect tab.has_text(css(".trigger"), "You never set it off.")
@@ -73,10 +79,11 @@ test "a refused claim starts focus mode, and one Escape opens the way out" {
   tab = begin("First audit", 6)
   press(tab, "shift+f enter")
   expect heard(tab) == "Full name, edit, blank, required, invalid entry: Tell us who you are"
+  expect mode(tab) == "Focus mode"
   type_keys(tab, "Robin")
   press(tab, "escape")
   choose(tab, "Carry on")
-  expect heard(tab) == "Full name, edit, Robin, required" and not is_typing(tab)
+  expect heard(tab) == "Full name, edit, Robin, required" and mode(tab) == "Browse mode"
 }
 
 test "any other move, any dialog and a reload end focus mode" {
@@ -175,4 +182,22 @@ test "the whole claim can be made by Tab and typing" {
   expect heard(tab) == "Your claim has been sent, alert"
   finish(tab)
   expect tab.texts(css(".stats dd"))[2..] == ["27", "Sent correctly"]
+}
+
+test "a refused claim starts focus mode in the combo box, and not at the receipt" {
+  set_time_limit(120s)
+  tab = begin("Warm-up", 1)
+  for (keys, answer) in [
+    ("tab tab", "R"), ("tab", "20417"), ("tab tab tab", "4/1/2027"), ("tab tab", "1"),
+  ] {
+    press(tab, keys)
+    type_keys(tab, answer)
+  }
+
+  press(tab, "enter h h h up enter")
+  expect tab.texts(css(".piece.name")) == ["Category"] and mode(tab) == "Focus mode"
+  press(tab, "t escape escape")
+  expect mode(tab) == "Browse mode"
+  press(tab, "h h h up enter")
+  expect tab.texts(css(".piece.name")) == ["Attach receipt"] and mode(tab) == "Browse mode"
 }

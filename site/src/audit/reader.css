@@ -31,8 +31,8 @@ li::marker { color: #77808d; }
 
   display: grid;
   gap: 0.75rem;
-  align-content: space-between;
-  min-height: 11rem;
+  grid-template-rows: auto 1fr auto;
+  min-height: 13rem;
   margin: 0.5rem;
   padding: var(--inset) 1.25rem;
   border-radius: 0.6rem;
@@ -41,20 +41,21 @@ li::marker { color: #77808d; }
 
 #reader:focus-within { outline: 2px solid var(--primary); outline-offset: -2px; }
 
-.history, #reader, #announcement, #announcement-start, #draft { scroll-margin-top: var(--top-bar); }
-#announcement { position: relative; display: grid; gap: 1rem; }
+.history, #reader, #mode, #announcement, #announcement-start, #draft { scroll-margin-top: var(--top-bar); }
+#mode { display: flex; flex-wrap: wrap; gap: 0 0.5rem; align-items: center; color: var(--muted-foreground); font-size: 0.9rem; }
+#announcement { position: relative; display: grid; gap: 1rem; align-self: start; max-height: 100%; }
 #announcement-start { position: absolute; top: 0; }
 
 /* If the window can't hold both the announcement and the typing box, the announcement scrolls. */
 #reader:has(#draft) {
-  grid-template-rows: minmax(0, auto) auto;
+  grid-template-rows: auto minmax(0, 1fr) auto;
   max-height: calc(100dvh - var(--top-bar) + 2 * var(--inset));
 }
 
 #reader:has(#draft) #announcement { overflow-y: auto; }
 
 /* These share one place, so that the keypad stays still as a press on it takes the focus. */
-.when-focused, .when-unfocused { grid-area: 2 / 1; align-self: end; }
+.when-focused, .when-unfocused { grid-area: 3 / 1; align-self: end; }
 #reader:focus-within .when-unfocused, #reader:not(:focus-within) .when-focused { visibility: hidden; }
 
 .prompt { color: var(--muted-foreground); font-size: 0.9rem; font-weight: 400; }

@@ -64,9 +64,18 @@ pub view Reader(transcript: List<Announcement>, first_given: Int, role: Role) {
       on.keydown={controls.press(event, is_in_reader: true)}
       on.focus={if controls.mode is :typing(_) { Window.focus("draft") }}
     >
+      <p id="mode">
+        <strong class="badge" class.primary={controls.mode != :browse}>
+          {controls.mode.title()}
+        </strong>
+        if controls.mode != :browse { <span>"Press Enter to leave."</span> }
+      </p>
       <div id="announcement" aria-live="polite">
         <div id="announcement-start"></div>
         for step in first_given..=@latest { <Caption heard={transcript[step]}/> }
+        if controls.mode_changed_at == @latest {
+          <p class="sr-only new-mode">{controls.mode.title()}</p>
+        }
       </div>
       if controls.mode is :typing(draft) {
         <label class="prompt">
@@ -89,7 +98,11 @@ pub view Reader(transcript: List<Announcement>, first_given: Int, role: Role) {
         </label>
       } else {
         <p class="prompt when-focused">
-          if controls.mode == :choosing { "Press ↓, ↑ or a letter to choose." } else { {prompt_for(role)} }
+          if controls.mode == :choosing {
+            "Press ↓, ↑ or a letter to choose."
+          } else {
+            {prompt_for(role)}
+          }
         </p>
         <p class="prompt when-unfocused">
           "Press S, or click this panel, to come back to the reader."
@@ -101,7 +114,7 @@ pub view Reader(transcript: List<Announcement>, first_given: Int, role: Role) {
 
 fn show_announcement() {
   // Each of these matters more than the one before, so it wins if they don't all fit.
-  for id in ["reader", "announcement", "announcement-start", "draft"] {
+  for id in ["reader", "announcement", "announcement-start", "mode", "draft"] {
     Window.scroll_into_view(id)
   }
 }

@@ -16,7 +16,7 @@ test "on a phone, the keypad doesn't cover an error or the box to mend it in" {
 }
 
 // These are drawn one under another, in this order.
-const stack: List<Text> = [".history", "#announcement", ".prompt", ".strides", ".actions"]
+const stack: List<Text> = [".history", "#mode", "#announcement", ".prompt", ".strides", ".actions"]
 
 fn expect_room_for_everything(tab: BrowserTab) {
   boxes = stack.map(selector => tab.bounding_box(css(selector)))

@@ -25,17 +25,27 @@ pub BrowserVoice is Voice {
 }
 
 // `step` tells one announcement from the next, even if their words are the same.
-pub view VoiceSwitch(step: Int, lines: List<Text>) {
+pub view VoiceSwitch(step: Int, lines: List<Text>, mode: Text) {
   var is_available = Voice.is_available()
   var is_on = false
 
+  // These are as they were when the voice last spoke, and are none until it has.
+  var last_step: Int? = none
+  var last_mode: Text? = none
+
   task speak {
     run while @is_on
-    restart on step
+    restart on step, mode
 
-    // As in a real reader, a move cuts off whatever was being said.
-    Voice.hush()
-    for line in lines { Voice.say(line) }
+    if @last_step != step {
+      // As in a real reader, a move cuts off whatever was being said.
+      Voice.hush()
+      for line in lines { Voice.say(line) }
+    }
+
+    if @last_mode is some(before) and before != mode { Voice.say(mode) }
+    @last_step = step
+    @last_mode = mode
   }
 
   if @is_available {
@@ -46,6 +56,8 @@ pub view VoiceSwitch(step: Int, lines: List<Text>) {
         checked={@is_on}
         on.change={
           @is_on = checked
+          @last_step = none
+          @last_mode = none
           Voice.hush()
         }
       />

@@ -39,7 +39,8 @@ test "an error is given as its field is left, and then the next element"
     "Staff number, edit, LF-20417, required, invalid entry: Use exactly five digits",
     "Pay with my salary, toggle button, pressed",
   ]
-  expect spoken()[3..] == lines and tab.texts(css("[aria-live] .spoken")) == lines
+  expect spoken()[3..] == ["Focus mode"] + lines + ["Browse mode"]
+  expect tab.texts(css("[aria-live] .spoken")) == lines
   finish(tab)
   expect tab.texts(css(".stats dd"))[2] == "5"
 }

@@ -9,6 +9,8 @@ import ./speech { Node }
 // Anything but `browse` is focus mode.
 pub type Mode = browse | typing(draft: Text) | choosing
 
+pub fn Mode.title(self) -> Text { if self == :browse { "Browse mode" } else { "Focus mode" } }
+
 // Returns the mode in which the element is answered.
 pub fn mode_for(node: Node) -> Mode {
   match node.role {
