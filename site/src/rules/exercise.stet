@@ -1,6 +1,7 @@
 // One run through a form: where the tester has been, what they heard and what they reported.
 import json { Json }
 import ./barriers { Barrier, Defect }
+import ./elements { Row, jump_destination }
 import ./exposure { expose }
 import ./findings { Finding }
 import ./form { Category, Form }
@@ -16,6 +17,7 @@ pub type Gesture =
   | type_in(Text)
   | lift
   | choose(Category)
+  | jump(Row)
 
 Gesture is Json
 
@@ -195,7 +197,9 @@ fn step_after(previous: Step, planted: [Barrier], gesture: Gesture) -> Step {
   claim result.gesture == gesture
 
   // Only typing, choosing and activating change the form, so a lift costs no answer.
-  claim if gesture is :listen | :move(_, _) | :lift { identical(result.form, previous.form) }
+  claim if gesture is :listen | :move(_, _) | :jump(_) | :lift {
+    identical(result.form, previous.form)
+  }
 
   // Those three change no answer or switch but the one at the cursor.
   claim every other: Part {
@@ -210,6 +214,7 @@ fn step_after(previous: Step, planted: [Barrier], gesture: Gesture) -> Step {
   claim result.part == match gesture {
     :move(stride, direction) =>
       destination(previous.form, planted, previous.part, stride, direction)
+    :jump(row) => jump_destination(previous.form, planted, previous.part, row)
     :lift => landing_after(previous.part)
     :activate if previous.part == :send => focus_after_sending(result.form, planted)
     else => previous.part
@@ -219,6 +224,7 @@ fn step_after(previous: Step, planted: [Barrier], gesture: Gesture) -> Step {
   match gesture {
     :listen => {}
     :move(stride, direction) => part = destination(form, planted, part, stride, direction)
+    :jump(row) => part = jump_destination(form, planted, part, row)
     :type_in(text) => form.type_in(part, text)
     :choose(option) => form.choose(part, option)
     :lift => part = landing_after(part)

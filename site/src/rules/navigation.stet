@@ -85,7 +85,7 @@ pub fn landing_after(from: Part) -> Part {
   :title
 }
 
-fn stops_at(stride: Stride, planted: [Barrier], part: Part) -> Bool {
+pub fn stops_at(stride: Stride, planted: [Barrier], part: Part) -> Bool {
   role = role_of(planted, part)
   match stride {
     :line => true
