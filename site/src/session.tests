@@ -1,5 +1,5 @@
 import test_tabs { BrowserTab, css, open_blank_tab, open_tab }
-import ./tester { begin, finish, heard, lift, press, report }
+import ./tester { begin, finish, heard, lift, mode, next_field, press, report, resume_warm_up }
 
 with test_tabs
 
@@ -221,26 +221,11 @@ test "an exercise that was saved before a debrief could be set aside still resum
   expect tab.is_visible("You found 1 of 3 barriers")
 }
 
-fn resume_warm_up(gestures: List<Text>) -> BrowserTab {
-  commands = gestures.map(gesture => `{"perform":` + gesture + "}").join(",")
-  tab = open_blank_tab()
-  tab.store(
-    :tab,
-    journal_key,
-    `{"assignment":{"level":"warm_up","number":1},"commands":[`
-      + commands
-      + `],"is_set_aside":false}`,
-  )
-  tab.visit("/")
-  tab
-}
-
-const next_field = `{"move":["field","forward"]}`
-
 test "an exercise in which Enter stepped through the options still resumes" {
   tab = resume_warm_up(List.filled(6, next_field) + List.filled(3, `"activate"`))
   expect tab.texts(css(".line, .spoken"))[7..]
     == ["Meals", "Hotel", "Travel"].map(option => "Category, combo box, {option}, required")
+  expect mode(tab) == "Browse mode"
   press(tab, "down")
   expect heard(tab) == "Amount, edit, blank, required"
 }

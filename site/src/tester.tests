@@ -2,7 +2,7 @@
 // - First audit 3 has a silent error on the date, no label on the amount, and a trap in the
 //   updates.
 // - First audit 6 has no label on the staff number, a trap in the payment, and a silent date.
-import test_tabs { BrowserTab, css, open_tab }
+import test_tabs { BrowserTab, css, open_blank_tab, open_tab }
 
 // The last two are a laptop's at 200% and 400% zoom.
 pub const windows: List<(Int, Int)> = [
@@ -14,6 +14,17 @@ pub fn begin(level: Str, number: Int) -> BrowserTab {
   choose(tab, level)
   tab.type("Form number", "{number}")
   tab.click("Start the exercise")
+  tab
+}
+
+pub const next_field = `{"move":["field","forward"]}`
+
+// Opens a warm-up that was saved before there were modes. Its gestures are as they were written then.
+pub fn resume_warm_up(gestures: List<Text>) -> BrowserTab {
+  commands = gestures.map(gesture => `{"perform":` + gesture + "}").join(",")
+  tab = open_blank_tab()
+  tab.store(:tab, "exercise", `{"assignment":{"level":"warm_up","number":1},"commands":[` + commands + `],"is_set_aside":false}`)
+  tab.visit("/")
   tab
 }
 

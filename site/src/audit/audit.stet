@@ -5,6 +5,7 @@ import ../rules/earshot { Earshot }
 import ../session { Assignment }
 import ../wording
 import ./controls
+import ./elements_list { ElementsList }
 import ./keypad { Key, Keypad }
 import ./notebook { Notebook }
 import ./reader { Reader }
@@ -16,6 +17,11 @@ import ./way_out { WayOut }
 pub view Audit(assignment: Assignment, earshot: Earshot) {
   live latest = earshot.transcript.size - 1
   live first_given = controls.first_given(@latest)
+  live chosen_row = if controls.dialog is some(:list(row)) {
+    some((row, earshot.listing.lines(row.section)[row.at].text()))
+  } else {
+    none
+  }
 
   // Closing the tab loses the exercise, and a reload loses whatever hasn't been saved.
   task ask_before_leaving { await router.ask_before_leaving("Leave this exercise?") }
@@ -27,6 +33,7 @@ pub view Audit(assignment: Assignment, earshot: Earshot) {
       <VoiceSwitch
         step={@latest}
         lines={earshot.transcript[@first_given..].map(line => line.text())}
+        row={@chosen_row}
         mode={controls.mode.title()}
       />
       <Key
@@ -44,6 +51,7 @@ pub view Audit(assignment: Assignment, earshot: Earshot) {
     </div>
     <Notebook findings={earshot.findings} suspects={assignment.level.defects()}/>
     if controls.dialog is some(:way_out) { <WayOut/> }
+    if controls.dialog is some(:list(row)) { <ElementsList listing={earshot.listing} chosen={row}/> }
     if controls.dialog is some(:report(step)) {
       <ReportDialog
         step={step}

@@ -2,13 +2,14 @@
 import widgets/shortcuts { Keys }
 import ../rules/barriers { Defect }
 import ../rules/earshot { Earshot }
+import ../rules/elements { Row }
 import ../rules/exercise { Gesture }
 import ../rules/modes { Mode }
 import ../rules/navigation { Direction, Stride }
 import ../session
 
-type Intent = perform(Gesture) | report | leave
-pub type OpenDialog = way_out | report(step: Int)
+type Intent = perform(Gesture) | report | list | leave
+pub type OpenDialog = way_out | report(step: Int) | list(chosen: Row)
 
 pub table keys_for(stride: Stride, direction: Direction) -> Keys {
   :line     | :forward  => "down"
@@ -57,6 +58,7 @@ pub fn press(event: KeyEvent, is_in_reader: Bool = false) {
   match intent {
     :perform(gesture) => perform(gesture)
     :report => report_here()
+    :list => open_list()
     :leave => open_dialog(:way_out)
   }
 }
@@ -83,6 +85,7 @@ fn shortcut_for(keys: Str) -> Intent? {
     "enter" | "space" => :perform(:activate)
     "s" => :perform(:listen)
     "r" => :report
+    "l" => :list
     "escape" => :leave
     else => none
   }
@@ -165,6 +168,18 @@ pub fn file_finding(step: Int, defect: Defect, note: Str) {
 
   session.apply(:report(step, defect, note))
   close_dialog()
+}
+
+pub fn open_list() { open_dialog(:list(Row { section: :headings })) }
+
+pub fn look_at(row: Row) {
+  @dialog = :list(row)
+  Window.focus("rows")
+}
+
+pub fn go_to(row: Row) {
+  close_dialog()
+  perform(:jump(row))
 }
 
 pub fn lift() {

@@ -91,6 +91,12 @@ test "no hidden clue is shown, spoken or put in an attribute before the debrief"
 
     press(tab, "escape")
     expect tab.is_visible("Carry on") and clues_on_page(tab, clues) == []
+    press(tab, "escape")
+    for key in ["l", "right", "right"] {
+      press(tab, key)
+      expect tab.count(css("[role=option]")) > 0 and clues_on_page(tab, clues) == []
+    }
+
     press(tab, "escape r")
     expect tab.texts(css("dialog .quote")) == [exercise.now().heard.text()]
     choose(tab, wording.defect_title(barrier.defect))
@@ -99,6 +105,7 @@ test "no hidden clue is shown, spoken or put in an attribute before the debrief"
     expect clues_on_page(tab, clues) == []
   }
 
+  press(tab, "s")
   spoken = Voice.say.calls.map(call => call.args.text).join("\n")
   expect spoken.ends_with(heard(tab)) and clues.filter(clue => spoken.contains(clue)) == []
 

@@ -1,6 +1,6 @@
 // What the tester can see of the reader without scrolling.
 import test_tabs { BoundingBox, BrowserTab, css, open_tab, wait }
-import ../tester { choose, press, type_answer, windows }
+import ../tester { choose, next_field, press, resume_warm_up, type_answer, windows }
 
 with test_tabs
 
@@ -97,4 +97,29 @@ test "in any window, each key brings the announcement into view, wherever the pa
     wait(one_frame)
     expect_readable(tab, height)
   }
+}
+
+test "in a small window, the mode, the typing box and the list's chosen row are in view" {
+  set_time_limit(120s)
+  (width, height) = each((320, 568), (640, 400), (320, 256))
+  tab = resume_warm_up(List.filled(6, next_field) + List.filled(3, `"activate"`))
+  tab.resize(width, height)
+  for (key, boxes) in [("tab", 1), ("enter", 0)] {
+    press(tab, key)
+    expect tab.count(css("#draft")) == boxes
+    expect_readable(tab, height)
+  }
+
+  press(tab, "l right right")
+  for _ in 0..15 { press(tab, "down") }
+  expect tab.texts(css("#rows [aria-selected=true]")) == ["Send claim, button"]
+  row = tab.bounding_box(css("#rows [aria-selected=true]"))
+  for selector in ["#rows", "dialog"] {
+    around = tab.bounding_box(css(selector))
+    expect 0.0 <= around.y <= row.y and bottom(row) <= bottom(around) <= F64(height)
+    expect 0.0 <= around.x and around.x + around.width <= F64(width)
+  }
+
+  press(tab, "enter")
+  expect_readable(tab, height)
 }

@@ -25,6 +25,7 @@ pub view Keypad() {
     <div class="actions">
       <Key label="Activate" keys="enter" on.click={controls.perform(:activate)}/>
       <Key label="Say it again" keys="s" on.click={controls.perform(:listen)}/>
+      <Key label="Elements list" keys="l" on.click={controls.open_list()}/>
       <Key label="Report a barrier" keys="r" on.click={controls.report_here()}/>
     </div>
   </section>

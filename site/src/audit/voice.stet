@@ -1,5 +1,6 @@
 // Says the announcements aloud, for a tester who wants to look away altogether.
 import browser
+import ../rules/elements { Row }
 
 pub port Voice {
   is_available() -> Bool
@@ -24,8 +25,9 @@ pub BrowserVoice is Voice {
   fn hush(self) { window.speech_synthesis.cancel() }
 }
 
-// `step` tells one announcement from the next, even if their words are the same.
-pub view VoiceSwitch(step: Int, lines: List<Text>, mode: Text) {
+// `step` tells one announcement from the next, even if their words are the same. `row` is the one
+// that's chosen in the elements list, with its line.
+pub view VoiceSwitch(step: Int, lines: List<Text>, row: (Row, Text)?, mode: Text) {
   var is_available = Voice.is_available()
   var is_on = false
 
@@ -35,14 +37,15 @@ pub view VoiceSwitch(step: Int, lines: List<Text>, mode: Text) {
 
   task speak {
     run while @is_on
-    restart on step, mode
+    restart on step, row, mode
 
+    // As in a real reader, a move cuts off whatever was being said.
+    if @last_step != step or row is not none { Voice.hush() }
     if @last_step != step {
-      // As in a real reader, a move cuts off whatever was being said.
-      Voice.hush()
       for line in lines { Voice.say(line) }
     }
 
+    if row is some((_, line)) { Voice.say(line) }
     if @last_mode is some(before) and before != mode { Voice.say(mode) }
     @last_step = step
     @last_mode = mode

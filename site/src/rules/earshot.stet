@@ -1,6 +1,7 @@
 // All that the page is told of an exercise while its form is hidden. Keep Part, Form and Barrier
 // out of these types, so that no view has a clue to give away.
 import ./barriers { Barrier, Defect }
+import ./elements { Listing, listing_of }
 import ./exercise { Exercise }
 import ./speech { Announcement, Node, announce }
 
@@ -10,6 +11,7 @@ pub data Filed { step: Int, defect: Defect, heard: Text, note: Text }
 pub data Earshot {
   transcript: List<Announcement>,
   node: Node,
+  listing: Listing,
   findings: List<Filed>,
   is_sent: Bool,
 }
@@ -33,6 +35,7 @@ pub fn earshot_of(exercise: Exercise) -> Earshot {
   Earshot {
     transcript: exercise.steps.map(step => step.heard),
     node: exercise.node(),
+    listing: listing_of(exercise.now().form, exercise.planted),
     findings: exercise.findings.map(finding => Filed {
       step: finding.step,
       defect: finding.defect,
