@@ -18,6 +18,12 @@ test "the briefing says how hints are reached" {
   ]
 }
 
+test "the briefing explains both modes and the list" {
+  tab = open_tab("/")
+  expect tab.texts(css(".guide dt")) == ["Browse mode", "Focus mode", "The elements list"]
+  expect tab.texts(css(".guide kbd")) == ["H", "F", "K", "Tab", "Enter", "Enter", "L", "Enter"]
+}
+
 test "an exercise doesn't start without a good form number" {
   tab = open_tab("/")
   tab.type("Form number", each("", "0", "10000", "seven"))

@@ -1,7 +1,7 @@
 .briefing {
   display: grid;
   grid-template-columns: 1.2fr 1fr;
-  gap: 3rem 4rem;
+  gap: 2rem 4rem;
   align-content: center;
   align-items: center;
   max-width: 72rem;
@@ -21,6 +21,11 @@ h1 { margin: 0.75rem 0 1.25rem; font-size: clamp(2.4rem, 6vw, 4.25rem); line-hei
 .seen .eyebrow { color: var(--paper-muted); }
 .box { height: 2.4rem; border: 2px solid #2563c9; border-radius: 0.4rem; background: white; }
 .heard { gap: 1rem; background: var(--blackout); }
+
+.guide { display: grid; grid-column: 1 / -1; grid-template-columns: repeat(auto-fit, minmax(15rem, 1fr)); gap: 1rem; margin: 0; }
+.guide > div { display: block; }
+dt { color: var(--foreground); font-weight: 600; }
+dd { margin: 0.25rem 1.5rem 0 0; color: var(--muted-foreground); }
 
 .setup { grid-column: 1 / -1; max-width: none; }
 fieldset { display: grid; grid-template-columns: repeat(auto-fit, minmax(15rem, 1fr)); gap: 1rem; }

@@ -26,6 +26,7 @@ pub view Briefing(has_debrief: Bool) {
       }
     </header>
     <Sample/>
+    <Guide/>
     <Setup/>
   </main>
 }
@@ -53,6 +54,35 @@ view Sample() {
       </label>
     </div>
   </section>
+}
+
+view Guide() {
+  <dl class="guide">
+    <div>
+      <dt>"Browse mode"</dt>
+      <dd>
+        "This is for moving about. The arrows read each line, and "
+        <kbd>"H"</kbd> ", " <kbd>"F"</kbd> " and " <kbd>"K"</kbd>
+        " skip to a heading, a field or a link."
+      </dd>
+    </div>
+    <div>
+      <dt>"Focus mode"</dt>
+      <dd>
+        "This is for answering, so letters type or choose an option. "
+        <kbd>"Tab"</kbd> " to a text field or a combo box, or press " <kbd>"Enter"</kbd>
+        " on one. " <kbd>"Enter"</kbd> " takes you back to browse mode."
+      </dd>
+    </div>
+    <div>
+      <dt>"The elements list"</dt>
+      <dd>
+        "In browse mode, " <kbd>"L"</kbd>
+        " lists the headings, links and fields. Look through them with the arrows, and press "
+        <kbd>"Enter"</kbd> " to go to one."
+      </dd>
+    </div>
+  </dl>
 }
 
 view Setup() {
