@@ -46,7 +46,9 @@ header p { margin-right: auto; }
   header p { display: none; }
 }
 
-/* The title may take a line for each word. */
-@media (width < 23rem) {
-  h1 { font-size: 0.8rem; }
+/* The title keeps to two lines, and the switch's words wrap to make room for it. */
+@media (width < 28rem) {
+  header { gap: 0.5rem; }
+  h1 { font-size: 0.9rem; line-height: 1.2; }
+  header :global(label) { flex: 0 0 5.75rem; align-items: center; line-height: 1.2; }
 }

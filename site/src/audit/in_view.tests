@@ -123,3 +123,16 @@ test "in a small window, the mode, the typing box and the list's chosen row are 
   press(tab, "enter")
   expect_readable(tab, height)
 }
+
+test "on a phone, the top bar's title takes two lines at most, beside the switch and the way out" {
+  set_time_limit(120s)
+  tab = begin_in(320, 568)
+  for width in [320, 360, 375, 414, 448] {
+    tab.resize(width, 568)
+    boxes = tab.bounding_boxes(css(".audit > header > :is(h1, label, button)"))
+    expect boxes.size == 3 and boxes.all(box => box.height < 40.0)
+    for i in 1..3 { expect boxes[i - 1].x + boxes[i - 1].width <= boxes[i].x }
+    expect not tab.overflows_horizontally(css(".audit > header"))
+    expect not tab.overflows_horizontally(css(".audit > header label"))
+  }
+}

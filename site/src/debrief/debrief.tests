@@ -38,8 +38,8 @@ test "the form is uncovered as it was left, with the error that was never heard"
   expect tab.texts(css(".invalid .error")) == ["Write it like 31/01/2027"]
   expect tab.texts(css("[data-part=category] .answer")) == ["Meals"]
   expect tab.texts(css("[data-part=amount] .label")) == ["Amount *"]
-  expect tab.texts(css(".form .on")) == ["Pay with my salary", "Pounds", "Updates by email"]
-  expect tab.count(css(".part")) == 27
+  expect tab.texts(css(".words .on")) == ["Pay with my salary", "Pounds", "Updates by email"]
+  expect tab.count(css(".words .part")) == 27
 }
 
 test "each barrier is explained, pinned, and marked as found or missed" {
@@ -94,5 +94,5 @@ test "pausing just after a jump to the last step stays there" {
 test "a vague link is drawn with the words that it really had" {
   tab = begin("Full audit", 2)
   finish(tab)
-  expect tab.texts(css(".form .underlined")) == ["Read the expenses policy", "Click here"]
+  expect tab.texts(css(".words .underlined")) == ["Read the expenses policy", "Click here"]
 }

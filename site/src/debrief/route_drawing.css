@@ -4,7 +4,7 @@
 .by_field { stroke: #1f66d6; }
 .by_heading { stroke: #8b35c9; stroke-dasharray: 12 7; }
 .by_link { stroke: #0b8577; stroke-dasharray: 9 6 0.1 6; }
-.by_list { stroke: #c2187a; stroke-dasharray: 18 6 0.1 6 0.1 6; }
+.by_list { stroke: #c2187a; stroke-dasharray: 7 5 0.1 5 0.1 5; }
 .carried { stroke: #d35400; stroke-dasharray: 3 7; }
 
 .arrowhead { fill: context-stroke; }

@@ -4,7 +4,7 @@ import ../rules/parts { Part }
 import ./layout { area_of }
 import ./route { Travel }
 
-pub view RouteDrawing(steps: [Step]) {
+pub view RouteLegs(steps: [Step]) {
   <marker
     id="arrowhead"
     viewBox="0 0 10 10"
@@ -27,6 +27,9 @@ pub view RouteDrawing(steps: [Step]) {
       />
     }
   </g>
+}
+
+pub view RouteStops(steps: [Step]) {
   for part in Part.all.filter(part => steps.any(step => step.part == part)) {
     (x, y) = route.stop_at(part)
     <circle class="stop" cx={x} cy={y} r="4.5"/>

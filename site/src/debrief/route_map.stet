@@ -5,7 +5,7 @@ import ./barrier_list { BarrierPins }
 import ./form_drawing { FormDrawing }
 import ./layout { sheet_height, sheet_width }
 import ./replay { Replay }
-import ./route_drawing { Legend, RouteDrawing }
+import ./route_drawing { Legend, RouteLegs, RouteStops }
 
 // `shown` is how many of the steps are drawn.
 pub view RouteMap(exercise: Exercise, edit shown: Int) {
@@ -22,8 +22,10 @@ pub view RouteMap(exercise: Exercise, edit shown: Int) {
           role="img"
           aria-label="The expense form with your route. The Step slider reads the route out."
         >
-          <FormDrawing form={@step.form} planted={exercise.planted}/>
-          <RouteDrawing steps={exercise.steps[..@shown]}/>
+          <FormDrawing form={@step.form} planted={exercise.planted}>
+            <RouteLegs steps={exercise.steps[..@shown]}/>
+          </FormDrawing>
+          <RouteStops steps={exercise.steps[..@shown]}/>
           <BarrierPins exercise={exercise}/>
         </svg>
       </Zoomable>

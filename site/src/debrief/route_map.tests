@@ -84,3 +84,13 @@ test "Pause holds the step that's showing, however the replay came to it" {
     }
   }
 }
+
+test "the route is drawn over the form's boxes, and under all of its words" {
+  tab = begin("Warm-up", 1)
+  press(tab, "shift+f enter")
+  finish(tab)
+  expect tab.count(css(".part ~ .legs .leg")) == 2
+    and tab.count(css(".legs ~ * :is(.box, .rule)")) == 0
+  expect tab.count(css(".legs ~ .words .invalid .error")) == 7
+  expect tab.texts(css(".legs ~ .words text")) == tab.texts(css(".part text"))
+}
