@@ -19,11 +19,18 @@ pub fn begin(level: Str, number: Int) -> BrowserTab {
 
 pub const next_field = `{"move":["field","forward"]}`
 
-// Opens a warm-up that was saved before there were modes. Its gestures are as they were written then.
+// Opens a warm-up that was saved before there were modes. Its gestures are as they were written
+// then.
 pub fn resume_warm_up(gestures: List<Text>) -> BrowserTab {
   commands = gestures.map(gesture => `{"perform":` + gesture + "}").join(",")
   tab = open_blank_tab()
-  tab.store(:tab, "exercise", `{"assignment":{"level":"warm_up","number":1},"commands":[` + commands + `],"is_set_aside":false}`)
+  tab.store(
+    :tab,
+    "exercise",
+    `{"assignment":{"level":"warm_up","number":1},"commands":[`
+      + commands
+      + `],"is_set_aside":false}`,
+  )
   tab.visit("/")
   tab
 }

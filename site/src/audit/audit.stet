@@ -51,7 +51,9 @@ pub view Audit(assignment: Assignment, earshot: Earshot) {
     </div>
     <Notebook findings={earshot.findings} suspects={assignment.level.defects()}/>
     if controls.dialog is some(:way_out) { <WayOut/> }
-    if controls.dialog is some(:list(row)) { <ElementsList listing={earshot.listing} chosen={row}/> }
+    if controls.dialog is some(:list(row)) {
+      <ElementsList listing={earshot.listing} chosen={row}/>
+    }
     if controls.dialog is some(:report(step)) {
       <ReportDialog
         step={step}

@@ -64,6 +64,15 @@ pub fn press(event: KeyEvent, is_in_reader: Bool = false) {
 }
 
 fn intent_of(keys: Str, current: Mode, is_in_reader: Bool) -> Intent? {
+  // In focus mode, only these few keys can move the cursor or open a dialog, and none is a letter.
+  claim if current != :browse
+      and result is some(intent)
+      and intent is not :perform(:choose(_) | :listen) {
+    keys is "tab" | "shift+tab" | "enter" | "space" | "up" | "down" | "escape"
+  }
+
+  claim if keys == "escape" { result == :leave }
+
   // S is the way back to the reader, in either mode.
   if keys == "s" and not is_in_reader { return :perform(:listen) }
   match current {
@@ -136,6 +145,7 @@ pub fn set_draft(text: Str) { @mode = :typing(text) }
 // false if there was nothing new.
 fn hand_in() -> Bool {
   claim before session.apply(command) { command is :perform(:type_in(_)) }
+  claim before session.apply(_) { Mode.changed_answer returned some(_) }
 
   :audit(_, Earshot { node, .. }) = session.stage else return false
   answer = @mode.changed_answer(node) else return false
@@ -173,11 +183,17 @@ pub fn file_finding(step: Int, defect: Defect, note: Str) {
 pub fn open_list() { open_dialog(:list(Row { section: :headings })) }
 
 pub fn look_at(row: Row) {
+  claim session.apply never called
+
   @dialog = :list(row)
   Window.focus("rows")
 }
 
 pub fn go_to(row: Row) {
+  claim before session.apply(command) {
+    command == :perform(:jump(row)) or command is :perform(:type_in(_))
+  }
+
   close_dialog()
   perform(:jump(row))
 }

@@ -2,9 +2,13 @@
 import widgets/dialog { Dialog }
 import widgets/list_keys
 import ../rules/elements { Listing, Row, Section }
+import ../session
 import ./controls
 
 pub view ElementsList(listing: Listing, chosen: Row) {
+  // Looking through the list changes nothing.
+  claim never uses session.apply except [controls.go_to]
+
   live lines = listing.lines(chosen.section)
 
   task keep_in_view {

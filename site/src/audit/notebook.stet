@@ -13,7 +13,9 @@ pub view Notebook(findings: List<Filed>, suspects: List<Defect>) {
       "Your findings ({findings.size})"
     </h2>
     if findings.is_empty() {
-      <p class="muted">"When something gets in your way, press " <kbd>"R"</kbd> " in browse mode to report it."</p>
+      <p class="muted">
+        "When something gets in your way, press " <kbd>"R"</kbd> " in browse mode to report it."
+      </p>
     }
     <ul>
       for at, finding in findings key (finding.step, finding.defect) {

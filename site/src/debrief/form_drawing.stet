@@ -45,13 +45,39 @@ view PartLayer(form: Form, part: Part, children: view()) {
 view Shape(part: Part, area: Area) {
   match part.role {
     :heading(1) | :text => {}
-    :heading(_) => <rect class="rule" x={area.x} y={area.y - 12} width={sheet_width - 2 * area.x} height="1"/>
-    :text_field | :combo_box | :file_button => <rect class="box" x={area.x} y={area.y} width={area.width} height={area.height} rx="6"/>
+    :heading(_) => <rect
+      class="rule"
+      x={area.x}
+      y={area.y - 12}
+      width={sheet_width - 2 * area.x}
+      height="1"
+    />
+    :text_field | :combo_box | :file_button => <rect
+      class="box"
+      x={area.x}
+      y={area.y}
+      width={area.width}
+      height={area.height}
+      rx="6"
+    />
     :checkbox => {
-      <rect class="box tickbox" x={area.x} y={area.y} width={area.height} height={area.height} rx="4"/>
+      <rect
+        class="box tickbox"
+        x={area.x}
+        y={area.y}
+        width={area.height}
+        height={area.height}
+        rx="4"
+      />
       <path class="tick" d="M {area.x + 5} {area.middle()} l 4 5 l 8 -10"/>
     }
-    :link | :toggle_button | :button | :alert => <rect x={area.x} y={area.y} width={area.width} height={area.height} rx="8"/>
+    :link | :toggle_button | :button | :alert => <rect
+      x={area.x}
+      y={area.y}
+      width={area.width}
+      height={area.height}
+      rx="8"
+    />
   }
 }
 

@@ -8,7 +8,7 @@ pub table Travel | label: Str {
   by_field       | "By field or Tab"
   by_heading     | "By heading"
   by_link        | "By link"
-  by_list | "By list"
+  by_list        | "By list"
   carried        | "Lifted, or moved by the form"
 }
 
@@ -30,7 +30,7 @@ table travel_of(gesture: Gesture) -> Travel {
   :move(:heading, _) => :by_heading
   :move(:link, _)    => :by_link
   :move(_, _)        => :by_field
-  :jump(_) => :by_list
+  :jump(_)           => :by_list
   else               => :carried
 }
 

@@ -21,6 +21,9 @@ pub fn earshot_of(exercise: Exercise) -> Earshot {
   claim result.transcript.last() == announce(result.node)
   claim result.is_sent == any step in exercise.steps { step.form.is_confirmed }
 
+  // The elements list has only lines that walking the form would give now.
+  claim result.listing == listing_of(exercise.now().form, exercise.planted)
+
   // A finding holds only a line of the transcript, and what the tester said of it.
   claim result.findings.size == exercise.findings.size
   claim every i, finding in exercise.findings {

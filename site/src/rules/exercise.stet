@@ -193,7 +193,7 @@ fn Exercise.report(edit self, at: Int, defect: Defect, note: Str) {
   })
 }
 
-fn step_after(previous: Step, planted: [Barrier], gesture: Gesture) -> Step {
+pub fn step_after(previous: Step, planted: [Barrier], gesture: Gesture) -> Step {
   claim result.gesture == gesture
 
   // Only typing, choosing and activating change the form, so a lift costs no answer.

@@ -1,7 +1,9 @@
 // The reader's two modes. They decide which gestures a key makes, and aren't part of the exercise,
 // so a saved one plays again without them.
 import unicode
-import ./exercise { Gesture }
+import ./barriers { Barrier }
+import ./exercise { Gesture, Step, step_after }
+import ./exposure { expose }
 import ./form { Category, category_named }
 import ./navigation { Direction }
 import ./speech { Node }
@@ -9,7 +11,9 @@ import ./speech { Node }
 // Anything but `browse` is focus mode.
 pub type Mode = browse | typing(draft: Text) | choosing
 
-pub fn Mode.title(self) -> Text { if self == :browse { "Browse mode" } else { "Focus mode" } }
+pub fn Mode.title(self) -> Text {
+  if self == :browse { "Browse mode" } else { "Focus mode" }
+}
 
 // Returns the mode in which the element is answered.
 pub fn mode_for(node: Node) -> Mode {
@@ -22,6 +26,11 @@ pub fn mode_for(node: Node) -> Mode {
 
 // Returns what has been typed in the element, unless that's the answer that it already has.
 pub fn Mode.changed_answer(self, node: Node) -> Text? {
+  // No change is lost.
+  claim if self is :typing(typed) and unicode.trim(typed) != unicode.trim(node.state.value) {
+    result == typed
+  }
+
   :typing(draft) = self else return none
   if unicode.trim(draft) == unicode.trim(node.state.value) { none } else { draft }
 }
@@ -30,12 +39,20 @@ pub fn Mode.changed_answer(self, node: Node) -> Text? {
 pub fn Mode.gesture_for(self, asked: Gesture, node: Node) -> Gesture? {
   match asked {
     :activate if mode_for(node) != :browse => none
-    :move(:line, direction) if self == :choosing => :choose(option_beside(node.state.value, direction))
+    :move(:line, direction) if self == :choosing =>
+      :choose(option_beside(node.state.value, direction))
     else => asked
   }
 }
 
 fn option_beside(answer: Str, direction: Direction) -> Category {
+  claim if answer == "" { result == :meals }
+  claim every option: Category {
+    if answer == option.label {
+      Int(result) == (Int(option) + if direction == :forward { 1 } else { -1 }).clamp(0, 3)
+    }
+  }
+
   current = category_named(answer) else return Category.all[0]
   Category.all.get(Int(current) + if direction == :forward { 1 } else { -1 }) else current
 }
@@ -53,5 +70,30 @@ pub fn Mode.after(self, asked: Gesture, reached: Node) -> Mode {
     :move(:line, _) if self == :choosing => self
     :listen | :choose(_) => self
     else => :browse
+  }
+}
+
+// In a field that's as it was found, nothing is handed in, and no move, Enter or Say it again
+// changes anything on the form. The arrows in the combo box aren't moves, but choices.
+pub proof fn passing_through_changes_nothing(
+  at: Step,
+  planted: [Barrier],
+  mode: Mode,
+  asked: Gesture,
+) {
+  require every barrier in planted { barrier.defect.suits(barrier.part) }
+  require at.part.role is :text_field | :combo_box
+
+  spec node = expose(at.form, planted, at.part)
+
+  require mode == :browse
+    or mode == mode_for(node)
+    or (mode is :typing(draft) and unicode.trim(draft) == unicode.trim(at.form.answer(at.part)))
+  require asked is :move(_, _) | :jump(_) | :lift | :activate | :listen
+  require not (mode == :choosing and asked is :move(:line, _))
+
+  claim mode.changed_answer(node) is none
+  claim if mode.gesture_for(asked, node) is some(gesture) {
+    identical(step_after(at, planted, gesture).form, at.form)
   }
 }
