@@ -26,7 +26,7 @@ pub table keys_for(stride: Stride, direction: Direction) -> Keys {
 
 // Outside the reader, these keys work the page's own buttons.
 const reader_only_keys: List<Text> = ["tab", "shift+tab", "enter", "space"]
-const keys_while_typing: List<Text> = ["tab", "shift+tab", "enter", "up", "down", "escape"]
+const keys_in_focus_mode: List<Text> = ["tab", "shift+tab", "enter", "up", "down", "escape"]
 
 pub var mode = Mode.browse
 pub var dialog: OpenDialog? = none
@@ -77,8 +77,8 @@ fn intent_of(keys: Str, current: Mode, is_in_reader: Bool) -> Intent? {
   if keys == "s" and not is_in_reader { return :perform(:listen) }
   match current {
     :browse => shortcut_for(keys)
-    :typing(_) => if keys_while_typing.has(keys) { shortcut_for(keys) } else { none }
-    :choosing if keys_while_typing.has(keys) or keys == "space" => shortcut_for(keys)
+    :typing(_) => if keys_in_focus_mode.has(keys) { shortcut_for(keys) } else { none }
+    :choosing if keys_in_focus_mode.has(keys) or keys == "space" => shortcut_for(keys)
     :choosing => :perform(:choose(try modes.option_for(keys.strip_prefix("shift+") else keys)))
   }
 }
