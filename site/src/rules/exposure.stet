@@ -43,7 +43,7 @@ pub fn role_of(planted: [Barrier], part: Part) -> Role {
   if has_defect(planted, part, :fake_heading) { :text } else { part.role }
 }
 
-fn name_of(planted: [Barrier], part: Part) -> Text {
+pub fn name_of(planted: [Barrier], part: Part) -> Text {
   if has_defect(planted, part, :missing_label) { "" } else { visible_label(planted, part) }
 }
 

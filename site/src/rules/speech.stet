@@ -38,7 +38,7 @@ pub fn announce(node: Node) -> Announcement {
 
 pub fn Announcement.text(self) -> Text { join_spoken([@name, @role, @state]) }
 
-fn role_words(role: Role) -> Text {
+pub fn role_words(role: Role) -> Text {
   match role {
     :text => "text"
     :heading(level) => "heading level {level}"
