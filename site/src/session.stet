@@ -1,8 +1,9 @@
 // The page's state: the form that's being tested, and the exercise so far.
 import json { Json }
 import ./rules/barriers { Defect, FormNumber, Level, are_apart, plant }
-import ./rules/earshot { Earshot, earshot_of }
+import ./rules/earshot { Earshot, earshot_of, place_at }
 import ./rules/exercise { Command, Exercise }
+import ./rules/places { Place }
 
 // A panic in a handler undoes its command, even if that was the way out.
 must only panic explicitly
@@ -57,6 +58,8 @@ fn stage_of(current: Run?) -> Stage {
 pub fn has_reported(step: Int, defect: Defect) -> Bool {
   @run is some(run) and run.exercise.has_reported(step, defect)
 }
+
+pub fn place_of_line(step: Int) -> Place? { place_at(try @run?.exercise, step) }
 
 pub fn start(assignment: Assignment) {
   @run = play(Journal { assignment, commands: [] })

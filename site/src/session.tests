@@ -33,7 +33,8 @@ test "a reload plays every kind of command again" {
   tab.reload()
   expect tab.texts(record) == before
   expect heard(tab) == "Category, combo box, Meals, required"
-  expect before.last() == "Focus trap Pay with my salary, toggle button, pressed stuck"
+  expect before.last()
+    == "Focus trap Pay with my salary, under Your details (step 8) Pay with my salary, toggle button, pressed stuck"
 }
 
 test "the way out works when nothing can be saved" {

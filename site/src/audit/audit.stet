@@ -54,9 +54,10 @@ pub view Audit(assignment: Assignment, earshot: Earshot) {
     if controls.dialog is some(:list(row)) {
       <ElementsList listing={earshot.listing} chosen={row}/>
     }
-    if controls.dialog is some(:report(step)) {
+    if controls.dialog is some(:report(step)) and session.place_of_line(step) is some(place) {
       <ReportDialog
         step={step}
+        place={place.text()}
         heard={earshot.transcript[step].text()}
         already_filed={Defect.all.filter(defect => session.has_reported(step, defect))}
       />

@@ -29,6 +29,7 @@ pub view Notebook(findings: List<Filed>, suspects: List<Defect>) {
           >
             <Icon name={icons.x}/>
           </button>
+          <p class="place">{finding.place.text()}</p>
           <p class="heard">{finding.heard}</p>
           if not finding.note.is_empty() { <p>{finding.note}</p> }
         </li>

@@ -6,7 +6,8 @@ with test_tabs
 test "a finding is filed by keyboard, and shows only what was heard" {
   tab = begin("First audit", 6)
   press(tab, "f f r space tab h m enter")
-  expect tab.texts(css(".notebook li")) == ["Missing label edit, blank, required hm"]
+  expect tab.texts(css(".notebook li"))
+    == ["Missing label Unnamed edit, under Your details (step 3) edit, blank, required hm"]
   expect tab.is_visible("Your findings (1)") and tab.is_focused(css("#reader"))
   expect heard(tab) == "edit, blank, required" and tab.count(css("#draft")) == 0
 }
@@ -113,5 +114,7 @@ test "a stray click beside the report doesn't throw its note away" {
   tab.pointer_up()
   expect tab.is_visible("File the finding")
   tab.click("File the finding")
-  expect tab.texts(css(".notebook li")) == ["Missing label edit, blank, required only says edit"]
+  expect tab.texts(css(".notebook li")) == [
+    "Missing label Unnamed edit, under Your details (step 3) edit, blank, required only says edit",
+  ]
 }

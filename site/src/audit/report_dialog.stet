@@ -4,7 +4,7 @@ import ../rules/barriers { Defect }
 import ../wording
 import ./controls
 
-pub view ReportDialog(step: Int, heard: Str, already_filed: List<Defect>) {
+pub view ReportDialog(step: Int, place: Str, heard: Str, already_filed: List<Defect>) {
   var defect: Defect? = none
   var note = ""
 
@@ -12,6 +12,7 @@ pub view ReportDialog(step: Int, heard: Str, already_filed: List<Defect>) {
   <AlertDialog aria-label="Report a barrier" on.close={controls.close_dialog()}>
     <h2>"Report a barrier"</h2>
     <form on.submit={controls.file_finding(step, @defect else return, @note)}>
+      <p class="place">{place}</p>
       <p class="quote">{heard}</p>
       <fieldset>
         <legend>"What's wrong with it?"</legend>

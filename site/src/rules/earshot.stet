@@ -3,10 +3,11 @@
 import ./barriers { Barrier, Defect }
 import ./elements { Listing, listing_of }
 import ./exercise { Exercise }
+import ./places { Place, place_as_heard }
 import ./speech { Announcement, Node, announce }
 
 // A finding as the tester knows it, which is by the line that they reported.
-pub data Filed { step: Int, defect: Defect, heard: Text, note: Text }
+pub data Filed { step: Int, defect: Defect, place: Place, heard: Text, note: Text }
 
 pub data Earshot {
   transcript: List<Announcement>,
@@ -24,12 +25,13 @@ pub fn earshot_of(exercise: Exercise) -> Earshot {
   // The elements list has only lines that walking the form would give now.
   claim result.listing == listing_of(exercise.now().form, exercise.planted)
 
-  // A finding holds only a line of the transcript, and what the tester said of it.
+  // A finding holds only a line of the transcript, that line's place, and what the tester said of it.
   claim result.findings.size == exercise.findings.size
   claim every i, finding in exercise.findings {
     heard = result.transcript[finding.step].text()
-    result.findings[i]
-      == Filed { step: finding.step, defect: finding.defect, heard, note: finding.note }
+    place_at(exercise, finding.step) is some(place)
+      and result.findings[i]
+        == Filed { step: finding.step, defect: finding.defect, place, heard, note: finding.note }
   }
 
   // A panic here would take the way out off the screen.
@@ -42,11 +44,18 @@ pub fn earshot_of(exercise: Exercise) -> Earshot {
     findings: exercise.findings.map(finding => Filed {
       step: finding.step,
       defect: finding.defect,
+      place: place_as_heard(exercise.planted, finding.part, finding.step),
       heard: finding.heard,
       note: finding.note,
     }),
     is_sent: exercise.sent_form() is not none,
   }
+}
+
+// Returns the place of one line of the transcript. An Earshot doesn't have them all, since it's made
+// afresh at every key.
+pub fn place_at(exercise: Exercise, step: Int) -> Place? {
+  place_as_heard(exercise.planted, try exercise.steps.get(step)?.part, step)
 }
 
 // Returns the latest step, if its line has an error.
