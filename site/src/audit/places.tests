@@ -1,4 +1,4 @@
-// Where the report dialog and the list of findings say that a finding is.
+// Where the report dialog, the list of findings and the download say that a finding is.
 import test_tabs { BrowserTab, css, open_blank_tab }
 import ../tester {
   announcement_count, begin, choose, finish, heard, lift, press, report, type_keys,
@@ -11,12 +11,17 @@ fn places(tab: BrowserTab) -> List<Text> { tab.texts(css(".notebook .place")) }
 
 fn place_and_line(tab: BrowserTab) -> List<Text> { tab.texts(css("dialog :is(.place, .quote)")) }
 
+fn downloaded_lines(tab: BrowserTab) -> List<Text> {
+  tab.click("Download the report")
+  tab.downloads()[0].text().lines().map(line => "{line}")
+}
+
 fn file(tab: BrowserTab, defect: Str) {
   choose(tab, defect)
   tab.click("File the finding")
 }
 
-test "the place comes before the quoted line, in the dialog and in the list" {
+test "the place comes before the quoted line, in the dialog, the list and the download" {
   tab = begin("Warm-up", 1)
   press(tab, "f f f f f f f r")
   expect place_and_line(tab)
@@ -31,6 +36,12 @@ test "the place comes before the quoted line, in the dialog and in the list" {
   ]
   finish(tab)
   expect tab.texts(css(".stats dd"))[1..3] == ["1", "8"]
+  expect downloaded_lines(tab)[5..9] == [
+    "1. Silent error: Amount (No barrier here)",
+    "   Where: Amount, under The expense (step 8)",
+    "   Heard: Amount, edit, blank, required",
+    "   Note: No message",
+  ]
 }
 
 // The element's text is on the page in full, inside a window that's 320 wide.
@@ -134,7 +145,7 @@ test "a finding that was saved before there were places gets one" {
   expect places(tab) == ["Euros, under The expense (step 2)"]
 }
 
-test "a place doesn't give away a missing label, a vague link's name or a fake heading" {
+test "a place gives away no label, link or heading, until the download says what's on the screen" {
   set_time_limit(120s)
   tab = begin("Full audit", 10)
   findings: List<(Text, Text, Text)> = [
@@ -150,4 +161,11 @@ test "a place doesn't give away a missing label, a vague link's name or a fake h
   }
 
   expect places(tab) == findings.map(finding => finding.2)
+  finish(tab)
+  expect downloaded_lines(tab).filter_map(line => line.strip_prefix("   Where: ")) == [
+    "Click here, under New expense claim (step 2)",
+    "Your details, under New expense claim (step 3)",
+    "Full name, under Your details (step 4)",
+    "Category, under The expense (step 7)",
+  ]
 }

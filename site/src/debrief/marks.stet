@@ -2,12 +2,14 @@
 import fields
 import ../rules/exercise { Exercise }
 import ../rules/findings { Verdict, mark }
+import ../rules/places { place_as_seen }
 import ../wording
 
 pub data MarkedFinding {
   number: Int,
   element: Text,
   defect: Text,
+  place: Text,
   heard: Text,
   note: Text,
   verdict: Text,
@@ -24,6 +26,7 @@ pub fn marked_findings(exercise: Exercise) -> List<MarkedFinding> {
       number: at + 1,
       element: finding.part.label,
       defect: wording.defect_title(finding.defect),
+      place: place_as_seen(exercise.planted, finding.part, finding.step).text(),
       heard: finding.heard,
       note: finding.note,
       verdict: verdict_words(verdicts[at]),

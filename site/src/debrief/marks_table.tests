@@ -41,13 +41,17 @@ test "the report says what the debrief does" {
 
     Findings
     1. Missing label: Full name (No barrier here)
+       Where: Full name, under Your details (step 2)
        Heard: Full name, edit, blank, required
     2. Silent error: Staff number (Right element, wrong defect)
+       Where: Staff number, under Your details (step 3)
        Heard: edit, blank, required
     3. Focus trap: Pay with my salary (Credited)
+       Where: Pay with my salary, under Your details (step 4)
        Heard: Pay with my salary, toggle button, pressed
        Note: Tab goes round
     4. Focus trap: Pay by bank transfer (Already credited)
+       Where: Pay by bank transfer, under Your details (step 5)
        Heard: Pay by bank transfer, toggle button, not pressed
 
     Planted barriers

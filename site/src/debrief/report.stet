@@ -25,6 +25,7 @@ fn finding_lines(exercise: Exercise) -> List<Text> {
   var lines = List<Text>()
   for finding in marked_findings(exercise) {
     lines.push("{finding.number}. {finding.defect}: {finding.element} ({finding.verdict})")
+    lines.push("   Where: {finding.place}")
     lines.push("   Heard: {finding.heard}")
     if not finding.note.is_empty() { lines.push("   Note: {finding.note}") }
   }

@@ -1,6 +1,6 @@
 // Where a finding is, in words that someone else could find it by.
 import ./barriers { Barrier }
-import ./exposure { name_of, role_of }
+import ./exposure { name_of, role_of, visible_label }
 import ./parts { Part }
 import ./speech { Role, role_words }
 
@@ -21,6 +21,12 @@ pub fn place_as_heard(planted: [Barrier], part: Part, step: Int) -> Place {
     heading: heading_over(planted, part).map(heading => name_of(planted, heading)),
     step,
   }
+}
+
+// This is for the debrief, when every label and heading can be seen. A vague link is just as vague
+// on the screen.
+pub fn place_as_seen(planted: [Barrier], part: Part, step: Int) -> Place {
+  Place { ..place_as_heard([], part, step), name: visible_label(planted, part) }
 }
 
 // A fake heading is plain text to the reader, so it starts no section.

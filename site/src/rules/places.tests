@@ -44,6 +44,13 @@ test "a fake heading is plain text in the section before it, which runs on" {
   expect heard_at(:full_name, planted: first) == "Full name, under New expense claim (step 8)"
 }
 
+test "on the screen, a fake heading is a section's heading like any other" {
+  planted: List<Barrier> = [Barrier { part: :expense_heading, defect: :fake_heading }]
+  expect place_as_seen(planted, :expense_heading, 0).text()
+    == "The expense, under New expense claim (step 1)"
+  expect place_as_seen(planted, :amount, 0).text() == "Amount, under The expense (step 1)"
+}
+
 // The model is a tester who reads down the form, and knows only the lines that they hear.
 test "every place can be worked out by ear" (level: Level, number: FormNumber) {
   planted = plant(level, number)
