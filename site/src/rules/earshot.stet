@@ -2,7 +2,7 @@
 // out of these types, so that no view has a clue to give away.
 import ./barriers { Barrier, Defect }
 import ./elements { Listing, listing_of }
-import ./exercise { Exercise }
+import ./exercise { Command, Exercise }
 import ./places { Place, place_as_heard }
 import ./speech { Announcement, Node, announce }
 
@@ -25,7 +25,8 @@ pub fn earshot_of(exercise: Exercise) -> Earshot {
   // The elements list has only lines that walking the form would give now.
   claim result.listing == listing_of(exercise.now().form, exercise.planted)
 
-  // A finding holds only a line of the transcript, that line's place, and what the tester said of it.
+  // A finding holds only a line of the transcript, that line's place, and what the tester said of
+  // it.
   claim result.findings.size == exercise.findings.size
   claim every i, finding in exercise.findings {
     heard = result.transcript[finding.step].text()
@@ -52,9 +53,15 @@ pub fn earshot_of(exercise: Exercise) -> Earshot {
   }
 }
 
-// Returns the place of one line of the transcript. An Earshot doesn't have them all, since it's made
-// afresh at every key.
+// Returns the place of one line of the transcript. An Earshot doesn't have them all, since it's
+// made afresh at every key.
 pub fn place_at(exercise: Exercise, step: Int) -> Place? {
+  claim if exercise.steps.get(step) is some(line) {
+    result == place_as_heard(exercise.planted, line.part, step)
+  } else {
+    result is none
+  }
+
   place_as_heard(exercise.planted, try exercise.steps.get(step)?.part, step)
 }
 
@@ -72,4 +79,16 @@ pub proof fn only_a_silent_error_is_passed_over(exercise: Exercise) {
   } else {
     earshot_of(exercise).error_step() == exercise.steps.size - 1
   }
+}
+
+// Nothing that the tester does later changes a line's place, so nor does it change a finding's.
+pub proof fn a_place_stays_the_same(exercise: Exercise, command: Command, step: Int) {
+  require 0 <= step < exercise.steps.size
+  claim place_at(after(exercise, command), step) == place_at(exercise, step)
+}
+
+// Only the claim above calls this. A spec function couldn't count on `apply` to return.
+fn after(take exercise: Exercise, command: Command) -> Exercise {
+  exercise.apply(command)
+  exercise
 }
