@@ -1,0 +1,80 @@
+# Reviews
+
+## 8 January 2027, of commit 24633bf
+
+Two bugs, both in how an exercise is kept. None was found in the announcements, the marking, the
+places or the way out.
+
+### What was tried
+
+The site from `stet build`, on a plain file server, in headless Chromium 156 with real key and mouse
+events.
+
+- Random sessions of about 250 announcements on six forms, against a separately written model. They
+  had moves, typing, lifts, the list, reports, withdrawals and reloads. Every current line, mode, row,
+  place and total agreed.
+- Odd dates, amounts and form numbers. Emoji, quotes and markup in answers and notes, through a reload
+  and into the download.
+- Double clicks in five window sizes, a held Enter, Caps Lock, shortcuts pressed inside the report
+  dialog, and the whole claim typed at once on a slowed processor.
+- A saved exercise of 20,000 commands, full storage, Back and Forward, and closing the tab and the browser.
+
+Not tried: another browser, a real voice or a real screen reader.
+
+### Bugs
+
+**1. The browser's Back button reopens a finished exercise, and can lose its report.**
+
+Input, all in one tab:
+1. Start First audit 6. Press F twice, and report a missing label.
+2. Go to another page, and agree to leave. Come back by the page's address, as a bookmark would. The
+   exercise resumes.
+3. Press F, report a focus trap, and finish. The debrief says "You found 2 of 3 barriers".
+4. Press Back twice.
+
+Right answer: that debrief, with both findings. The way out says "Your findings are then final", and
+README.md says that an exercise that's over is never shown as under way.
+
+What it did: it showed the exercise under way as at step 1, with "Your findings (1)" and no warning.
+- The tester, who has now seen the answers, can report the other two barriers and finish again. That
+  gave "A clean sweep: all 3 barriers found".
+- If the other page is on the same host and port, one ↓ after step 4 replaces the saved report. After
+  Forward twice and a reload, the exercise is still under way with one finding. The debrief and the
+  second finding are gone. If it's on another host, Forward still has the debrief.
+
+An old briefing or debrief comes back in the same way, in place of a later exercise. Leaving and coming
+straight back by Back is fine. So are the steps above with `--disable-features=BackForwardCache`.
+
+**2. A closed tab's exercise comes back for the next person at the computer.**
+
+Input: start First audit 6, press F twice, and report a missing label with the note "private". With
+another tab open, close this one and agree to leave. Press Ctrl+Shift+T.
+
+Right answer: the briefing, with nothing of that exercise. README.md says that an exercise "goes when
+that's closed, since computers are shared", which is the owner's own rule.
+
+What it did: it resumed the exercise, with the finding and its note. A debrief also came back, with its
+note and verdict, after the browser was quit and started with `--restore-last-session`, as for
+"Continue where you left off". If a page can't prevent this, the owner needs to know, and README.md
+shouldn't promise it.
+
+### For the owner to decide
+
+Each of these was seen, and may be what you want.
+
+1. **Should a step stay in the transcript?** It shows only the 100 lines before the current one, and
+   neither the page nor README.md says so. At step 128 it began at line 28, so findings at steps 3, 4
+   and 8 couldn't be found in it again, as the ticket on places asks. The debrief's replay has them.
+2. **May a finding have two places?** In Full audit 42, "The expense" is a fake heading. A finding on
+   the date is "Date of expense, under Your details (step 9)" in the list, and "under The expense" in the
+   download. A missing label is "Unnamed combo box" in one and "Category" in the other. This keeps the
+   clues hidden, but the ticket asks for one place.
+3. **Should the tester be told when nothing is being saved?** With storage full, the exercise goes on
+   with no notice. A reload of its debrief then loses the whole report, and the browser doesn't ask first.
+4. **Should "Speak aloud" give the focus back, and last through a reload?** After a click on it, Tab goes
+   to the page's own controls. So the ticket's case 5, "Press Tab twice, type Robin", does nothing in
+   the reader, unless S or a click comes first. A reload turns the voice off. Someone who's looking away
+   gets no sign of either.
+5. **Is it all right for the words to start out of view in a very small window?** At 320 by 256, the
+   report dialog on a hint opens scrolled past its place. At 640 by 400, a reload from the page's foot
+   leaves the announcement above the window until the first key, as README.md says.
