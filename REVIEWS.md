@@ -1,5 +1,82 @@
 # Reviews
 
+## 8 January 2027, a second look, of commit 90ff70e
+
+Four more bugs, all in how the page is seen and worked. None changes a verdict. The code is the same as
+in the review below, so its two bugs are still open, and matter more than these.
+
+### What was tried
+
+The built site in headless Chromium 156, with key, mouse and touch events.
+
+- Exercises of about 85 announcements, made in real builds of 4dba774, 2e945c6 and dade41c and then
+  reloaded in today's `stet release`. All six kept every line, answer, error and verdict, and their
+  routes followed the cursor at each step.
+- The debrief's slider, zoom and "Show step", its table's sorting and pages, and printing.
+- The page's own Tab order in both directions, held keys, undo, and keys after a click on a dialog's
+  words or its backdrop.
+- Emulated: high contrast, larger text, a phone, an input method, and Russian and Greek letters.
+
+Not tried: another browser, a real phone, voice or screen reader, or Windows itself.
+
+### Bugs
+
+**1. In dark high contrast, the elements list's chosen row can't be read.**
+
+Input: emulate `forced-colors: active` with `prefers-color-scheme: dark`, as a dark contrast theme in
+Windows sets. Start Warm-up 1, and press L.
+
+Right answer: the chosen row is as readable as the rest. It's the one that Enter goes to, and an
+accessibility office is likely to have testers who need this setting.
+
+What it did: the row's words were black on dark brown, rgb(57, 38, 10), a contrast of 1.5 to 1. The other
+rows were white on black. Each row fades out as the arrows reach it. Light high contrast is fine.
+
+**2. Shift+Tab hides the focus under the top bar, even on a Withdraw button.**
+
+Input, at 1280 by 600: start Warm-up 1. Six times, press F and report a missing label. Press Esc, and choose
+"Give me my Tab key back". Tab to the sixth finding's Withdraw button, and press Shift+Tab four times.
+
+Right answer: the second finding's button is in view, with its focus ring. This is a page for keyboard
+practice, and WCAG 2.4.11 rules out a focused control that's wholly covered.
+
+What it did: the button and the finding's title were wholly behind the bar, and nothing on the screen showed
+the focus. Enter then withdrew that finding, which can't be undone. The button is also covered at 1280 by 800
+with eight findings. At 640 by 400, so is the keypad's "Previous link".
+
+**3. Holding S to come back to the reader types over the field's answer.**
+
+Input: start Warm-up 1. Press Tab twice, type Robin Okafor, and press Tab and Shift+Tab. Click "Speak aloud",
+or the ticket. Hold S until it repeats, which is about half a second, and then press Tab.
+
+Right answer: the name is still Robin Okafor, as it is after a short press. README.md says that S "comes
+back" to the reader, and that passing through a field never alters an answer. A held Space is already
+kept from doing this.
+
+What it did: it handed in "Full name, edit, sss, required". The form accepts that name, so there was no error.
+
+**4. "Show step" doesn't show the step once the form is zoomed in.**
+
+Input, at 1280 by 800: start First audit 6, press F three times, and finish. Press "Zoom in" twice, and
+then "Show step 3, your first visit" on the card for Staff number.
+
+Right answer: Staff number comes into view with the cursor round it, as it does without the zoom.
+
+What it did: the slider and the quoted line went to step 3, but the picture stayed on Category, with no
+cursor in it. That line is "edit, blank, required", so it doesn't say which field is meant either.
+
+### For the owner to decide
+
+1. **Should typing an option's whole name choose it?** "Travel", "Meals" and "Hotel" each end on Equipment,
+   since each has an e. That follows your rule for letters, and it's announced, but a browser's own combo
+   box would choose the word. A tester who typed "travel" and went on got "Sent with the wrong category".
+2. **Should all the text follow the browser's font size?** With that doubled, the headings and announcements
+   double, but ordinary text, the mode's name and the top bar's button stay small.
+3. **Should the debrief print?** First audit 6 printed whole. Warm-up 1 with no findings, on Letter paper,
+   had the findings table printed across the form, no "What was planted", and a blank last page.
+4. **Should the letter keys work in other alphabets?** With the F key giving a Russian letter, or the R key
+   a Greek one, nothing happened, and nothing said why.
+
 ## 8 January 2027, of commit 24633bf
 
 Two bugs, both in how an exercise is kept. None was found in the announcements, the marking, the
