@@ -44,3 +44,70 @@ for (const [where, other] of [["the same site", sameSite], ["another site", othe
     assert.equal(await tab.heard(), "Your details, heading level 2");
   });
 }
+
+// All that's shown of an exercise, wherever it stands.
+const shown = tab => tab.texts(".audit > header p, .line, .audit .spoken, .notebook li, .debrief, .back");
+
+// Changes the exercise, and leaves nothing open that a reload would close.
+async function work(tab, draw) {
+  const [screen] = await tab.run(() => document.querySelector("main").className.split(" "));
+  if (screen === "briefing") return tab.begin("First audit", 1 + draw(9));
+  if (screen === "debrief") return tab.use("Try another form");
+  await tab.press("f");
+  if (draw(2) === 0) await tab.finish();
+}
+
+// Wanders through the tab's history, and works on the exercise at some of the stops. It calls
+// `check` at each stop with what's shown, and with what was shown after the latest change.
+async function wander(tab, seed, others, check) {
+  const draw = choices => (seed = seed * 48271 % 2147483647) % choices;
+  await work(tab, draw);
+  let latest = await shown(tab);
+  const route = [];
+  for (let stop = 0; stop < 14; stop++) {
+    const { currentIndex, entries } = await tab.send("Page.getNavigationHistory");
+    const offsets = entries
+      .flatMap((entry, index) => entry.url === site && index !== currentIndex ? [index - currentIndex] : []);
+    if (offsets.length === 0 || draw(4) === 0) {
+      const pages = Array.from({ length: 1 + draw(2) }, () => others[draw(others.length)]);
+      for (const [index, page] of pages.entries()) await tab.visit(`${page}?${index}`);
+      await tab.visit(site);
+      route.push(pages);
+    } else {
+      route.push(offsets[draw(offsets.length)]);
+      await tab.go(route.at(-1));
+    }
+
+    if (draw(5) === 0) await tab.reload();
+    const now = await shown(tab);
+    check(now, latest, `after ${JSON.stringify(route)}`);
+    if (now.length > 0 && draw(4) > 0) {
+      await work(tab, draw);
+      latest = await shown(tab);
+    }
+  }
+}
+
+test("any route through the site's own pages leads to the latest exercise", async t => {
+  await wander(await openTab(t), 1, [sameSite], assert.deepEqual);
+});
+
+test("so it does in a browser that never drops a page that it has kept", async t => {
+  const tab = await openTab(t);
+  await tab.beforeEachPage(() => { BroadcastChannel.prototype.postMessage = () => {}; });
+  await wander(tab, 2, [sameSite], assert.deepEqual);
+});
+
+test("any route through another site's pages leads to the latest exercise", async t => {
+  await wander(await openTab(t), 3, [otherSite], assert.deepEqual);
+});
+
+// Here Chromium may not give a page the tab's latest storage at all. README.md has this limit.
+test("a route through both kinds of page leads to the latest exercise or to none", async t => {
+  const tab = await openTab(t);
+  await tab.visit(sameSite);
+  await tab.visit(site);
+  await wander(tab, 4, [sameSite, otherSite], (now, latest, route) => {
+    if (now.length > 0) assert.deepEqual(now, latest, route);
+  });
+});

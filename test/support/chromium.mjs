@@ -79,6 +79,12 @@ class Tab {
     return result.value;
   }
 
+  // Calls a function as each page starts, beginning with a reload of this one.
+  async beforeEachPage(code) {
+    await this.send("Page.addScriptToEvaluateOnNewDocument", { source: `(${code})()` });
+    await this.reload();
+  }
+
   settle() {
     return this.run(() => new Promise(done => requestAnimationFrame(() => setTimeout(done))));
   }
