@@ -7,6 +7,10 @@ import { openTab, site } from "./support/chromium.mjs";
 const sameSite = `${site}other`;
 const otherSite = sameSite.replace("127.0.0.1", "localhost");
 
+// These two run in the page. The first stands for a browser in which a message drops no page.
+const keepEveryPage = () => { BroadcastChannel.prototype.postMessage = () => {}; };
+const fillStorage = () => { Storage.prototype.setItem = () => { throw Error("full"); }; };
+
 for (const [where, other] of [["the same site", sameSite], ["another site", otherSite]]) {
   test(`Back doesn't reopen a finished exercise, past a page on ${where}`, async t => {
     const tab = await openTab(t);
@@ -94,7 +98,7 @@ test("any route through the site's own pages leads to the latest exercise", asyn
 
 test("so it does in a browser that never drops a page that it has kept", async t => {
   const tab = await openTab(t);
-  await tab.beforeEachPage(() => { BroadcastChannel.prototype.postMessage = () => {}; });
+  await tab.beforeEachPage(keepEveryPage);
   await wander(tab, 2, [sameSite], assert.deepEqual);
 });
 
@@ -110,4 +114,50 @@ test("a route through both kinds of page leads to the latest exercise or to none
   await wander(tab, 4, [sameSite, otherSite], (now, latest, route) => {
     if (now.length > 0) assert.deepEqual(now, latest, route);
   });
+});
+
+test("nothing that was open or half typed is carried into the latest exercise", async t => {
+  const tab = await openTab(t);
+  await tab.beforeEachPage(keepEveryPage);
+  await tab.begin("Warm-up", 1);
+  for (const keys of ["f Enter x", "r"]) {
+    await tab.press(keys);
+    await tab.visit(sameSite);
+    await tab.visit(site);
+    await tab.press("f");
+    const latest = await tab.heard();
+    await tab.go(-2);
+    assert.deepEqual(await tab.texts("#draft, dialog"), []);
+    assert.equal(await tab.run(() => document.activeElement.id), "reader");
+    await tab.press("s");
+    assert.equal(await tab.heard(), latest);
+  }
+});
+
+test("leaving and coming straight back resumes, even if nothing can be saved", async t => {
+  for (const other of [sameSite, otherSite]) {
+    for (const isFull of [false, true]) {
+      const tab = await openTab(t);
+      await tab.begin("Warm-up", 1);
+      if (isFull) await tab.run(fillStorage);
+      await tab.press("f Enter x");
+      await tab.visit(other);
+      await tab.go(-1);
+      await tab.press("y Enter");
+      assert.equal(await tab.heard(), "Full name, edit, xy, required");
+    }
+  }
+});
+
+test("an exercise isn't reopened if storage filled up before it was finished", async t => {
+  const tab = await openTab(t);
+  await tab.begin("First audit", 6);
+  await tab.visit(sameSite);
+  await tab.visit(site);
+  await tab.run(fillStorage);
+  await tab.finish();
+  await tab.go(-2);
+  assert.deepEqual(await shown(tab), []);
+  await tab.go(2);
+  assert.deepEqual(await tab.texts("h1"), ["You found 0 of 3 barriers"]);
 });

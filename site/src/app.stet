@@ -1,3 +1,4 @@
+import browser
 import ./audit/audit { Audit }
 import ./audit/controls
 import ./audit/notebook
@@ -8,6 +9,7 @@ import ./debrief/debrief { Debrief }
 import ./rules/barriers
 import ./rules/exercise { Exercise }
 import ./session
+import ./tab_storage
 
 with Voice = BrowserVoice {}
 
@@ -18,6 +20,9 @@ claim never uses barriers.plant except [session.play]
 claim never uses controls.finish except [way_out.WayOut]
 claim never uses session.start except [Briefing]
 claim never uses session.go_to_briefing except [Debrief]
+
+// Whatever is saved goes through the one place that knows of the tab's other pages.
+claim never uses Storage.set except [tab_storage.write]
 
 // Each of these has a claim about the commands that it gives.
 claim never uses Exercise.apply except [session.apply, session.play]
@@ -31,9 +36,20 @@ claim never uses session.apply except [
 ]
 
 view Page() {
+  // Each of these starts the screen afresh, so that nothing is left of an older exercise.
+  var catch_ups = 0
   live are_lights_on = session.stage is :debrief(_)
 
+  // Back and Forward can bring the page back just as it was left, without loading it.
+  task catch_up {
+    window.on_pageshow(_ => if session.catch_up() {
+      controls.reset()
+      @catch_ups += 1
+    })
+  }
+
   <div
+    key={@catch_ups}
     class="page"
     class.light={@are_lights_on}
     class.dark={not @are_lights_on}

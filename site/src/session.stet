@@ -4,11 +4,10 @@ import ./rules/barriers { Defect, FormNumber, Level, are_apart, plant }
 import ./rules/earshot { Earshot, earshot_of, place_at }
 import ./rules/exercise { Command, Exercise }
 import ./rules/places { Place }
+import ./tab_storage
 
 // A panic in a handler undoes its command, even if that was the way out.
 must only panic explicitly
-
-const journal_key = "exercise"
 
 pub data Assignment { level: Level, number: FormNumber }
 Assignment is Json
@@ -118,17 +117,22 @@ fn play(journal: Journal) -> Run {
   }
 }
 
-fn resume() -> Run? {
-  saved = try Storage.get(:tab, journal_key)
-  play(try json.try_decode<Journal>(saved))
+fn resume() -> Run? { play(try json.try_decode<Journal>(try tab_storage.journal)) }
+
+// Takes up whatever has been saved while the page was away, and returns false if nothing has. The
+// page then keeps its own exercise, which may be one that couldn't be saved.
+pub fn catch_up() -> Bool {
+  if not tab_storage.catch_up() { return false }
+  @run = resume()
+  true
 }
 
 // The exercise goes on if it can't be saved, but a reload mustn't bring back an older stage of it.
 fn save() {
-  if not try_to_save() { _ = Storage.set(:tab, journal_key, none) }
+  if not try_to_save() { _ = tab_storage.write(none) }
 }
 
 fn try_to_save() -> Bool {
   Run { assignment, commands, is_set_aside, .. } = @run else return false
-  Storage.set(:tab, journal_key, json.encode(Journal { assignment, commands, is_set_aside }))
+  tab_storage.write(json.encode(Journal { assignment, commands, is_set_aside }))
 }

@@ -1,4 +1,5 @@
 import test_tabs { BrowserTab, css, open_blank_tab, open_tab }
+import ./tab_storage { journal_key }
 import ./tester { begin, finish, heard, lift, mode, next_field, press, report, resume_warm_up }
 
 with test_tabs

@@ -43,6 +43,14 @@ pub var mode_changed_at: Int? = none
 
 live is_under_way = session.stage is :audit(_, _)
 
+// Forgets what was open or half typed, as a reload does.
+pub fn reset() {
+  @mode = :browse
+  @dialog = none
+  @error_left = none
+  @mode_changed_at = none
+}
+
 // Handles a key that's pressed anywhere on the page.
 pub fn press(event: KeyEvent, is_in_reader: Bool = false) {
   // The page's handler would take a letter that the reader passed over for a shortcut.
