@@ -161,3 +161,18 @@ test("an exercise isn't reopened if storage filled up before it was finished", a
   await tab.go(2);
   assert.deepEqual(await tab.texts("h1"), ["You found 0 of 3 barriers"]);
 });
+
+test("a duplicate of a tab goes its own way", async t => {
+  const tab = await openTab(t);
+  await tab.begin("Warm-up", 1);
+  await tab.reload();
+  const duplicate = await openTab(t);
+  await duplicate.visit(sameSite);
+  const storage = await tab.run(() => ({ ...sessionStorage }));
+  await duplicate.run(storage => void Object.assign(sessionStorage, storage), storage);
+  await duplicate.visit(site);
+  await duplicate.press("h");
+  await tab.send("Page.bringToFront");
+  await tab.reload();
+  assert.equal(await tab.heard(), "New expense claim, heading level 1");
+});

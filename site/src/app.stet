@@ -22,7 +22,11 @@ claim never uses session.start except [Briefing]
 claim never uses session.go_to_briefing except [Debrief]
 
 // Whatever is saved goes through the one place that knows of the tab's other pages.
-claim never uses Storage.set except [tab_storage.write]
+claim never uses Storage.set except [
+  tab_storage.write,
+  tab_storage.take_mark,
+  tab_storage.leave_mark,
+]
 
 // Each of these has a claim about the commands that it gives.
 claim never uses Exercise.apply except [session.apply, session.play]

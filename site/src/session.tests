@@ -1,4 +1,5 @@
 import test_tabs { BrowserTab, css, open_blank_tab, open_tab }
+import uuid
 import ./tab_storage { journal_key }
 import ./tester { begin, finish, heard, lift, mode, next_field, press, report, resume_warm_up }
 
@@ -236,4 +237,18 @@ test "an exercise in which an unchanged answer was handed in resumes with its er
   tab = resume_warm_up([next_field, `{"type_in":""}`])
   expect heard(tab) == "Full name, edit, blank, required, invalid entry: Tell us who you are"
   expect tab.count(css(".line")) == 2
+}
+
+test "one reload after another keeps the exercise, and the device keeps nothing of it" {
+  set_time_limit(120s)
+  tab = begin("Warm-up", 1)
+  for _ in 0..3 {
+    press(tab, "down")
+    tab.reload()
+  }
+
+  expect heard(tab) == "Your details, heading level 2"
+  expect tab.stored_keys(:device) == ["spent-marks"]
+  marks = (tab.stored(:device, "spent-marks") else "").lines()
+  expect marks.size == 2 and marks.all(mark => uuid.parse(mark) is not none)
 }
