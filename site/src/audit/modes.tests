@@ -134,6 +134,29 @@ test "in the combo box, the arrows and first letters choose, and other letters d
   expect announcement_count(tab) == "13"
 }
 
+test "typing an option's name chooses it, once" {
+  set_time_limit(120s)
+  tab = begin("Warm-up", 1)
+  press(tab, "f f f f f f enter")
+  type_keys(tab, "Travel")
+  expect heard(tab) == category_line("Travel")
+  type_keys(tab, "mealshotelequipment")
+  expect tab.texts(css(".line, .spoken"))[7..]
+    == ["Travel", "Meals", "Hotel", "Equipment"].map(category_line)
+  finish(tab)
+  expect announcement_count(tab) == "11"
+}
+
+test "a letter that doesn't spell on, or that follows another key, chooses afresh" {
+  set_time_limit(120s)
+  tab = begin("Warm-up", 1)
+  press(tab, "f f f f f f enter t t e m e up e")
+  expect tab.texts(css(".line, .spoken"))[7..]
+    == ["Travel", "Travel", "Equipment", "Meals", "Meals", "Equipment"].map(category_line)
+  finish(tab)
+  expect announcement_count(tab) == "13"
+}
+
 test "the keypad's Line and Activate buttons choose and leave, and its others move" {
   set_time_limit(120s)
   tab = begin("Warm-up", 1)
