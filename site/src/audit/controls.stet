@@ -41,6 +41,9 @@ var error_left: Int? = none
 // This is the latest step when the mode last changed, unless there has been a gesture since.
 pub var mode_changed_at: Int? = none
 
+// This is what has been typed of an option's name, if nothing else has been done since.
+var spelled = ""
+
 live is_under_way = session.stage is :audit(_, _)
 
 // Forgets what was open or half typed, as a reload does.
@@ -49,17 +52,29 @@ pub fn reset() {
   @dialog = none
   @error_left = none
   @mode_changed_at = none
+  stop_spelling()
 }
+
+pub fn stop_spelling() { @spelled = "" }
 
 // Handles a key that's pressed anywhere on the page.
 pub fn press(event: KeyEvent, is_in_reader: Bool = false) {
   // The page's handler would take a letter that the reader passed over for a shortcut.
   if is_in_reader { event.stop_propagation() }
+  if event.key is "Shift" | "CapsLock" { return }
+  spelled_before = copy @spelled
+  if not event.repeat { stop_spelling() }
   keys = shortcuts.keys_of(event) else return
   if not @is_under_way or (reader_only_keys.has(keys) and not is_in_reader) { return }
 
   // The Space that opened the typing box may still be held, and mustn't type over the old answer.
   if keys == "space" and event.repeat { event.prevent_default() }
+  if @mode == :choosing and not event.repeat and modes.spell_on(spelled_before, unshifted(keys)) is some(longer) {
+    event.prevent_default()
+    @spelled = longer
+    return
+  }
+
   intent = intent_of(keys, @mode, is_in_reader) else return
   event.prevent_default()
   if event.repeat and intent is not :perform(:move(_, _)) { return }
@@ -69,7 +84,11 @@ pub fn press(event: KeyEvent, is_in_reader: Bool = false) {
     :list => open_list()
     :leave => open_dialog(:way_out)
   }
+
+  if intent is :perform(:choose(_)) { @spelled = unshifted(keys) }
 }
+
+fn unshifted(keys: Str) -> Str { keys.strip_prefix("shift+") else keys }
 
 fn intent_of(keys: Str, current: Mode, is_in_reader: Bool) -> Intent? {
   // In focus mode, only these few keys can move the cursor or open a dialog, and none is a letter.
@@ -87,7 +106,7 @@ fn intent_of(keys: Str, current: Mode, is_in_reader: Bool) -> Intent? {
     :browse => shortcut_for(keys)
     :typing(_) => if keys_in_focus_mode.has(keys) { shortcut_for(keys) } else { none }
     :choosing if keys_in_focus_mode.has(keys) or keys == "space" => shortcut_for(keys)
-    :choosing => :perform(:choose(try modes.option_for(keys.strip_prefix("shift+") else keys)))
+    :choosing => :perform(:choose(try modes.option_for(unshifted(keys))))
   }
 }
 
@@ -116,6 +135,7 @@ pub fn perform(asked: Gesture) {
   }
 
   :audit(_, Earshot { node, .. }) = session.stage else return
+  stop_spelling()
   is_leaving_answer = hand_in() and asked is :move(_, _)
   if @mode.gesture_for(asked, node) is some(gesture) {
     @error_left = if is_leaving_answer { error_step() } else { none }

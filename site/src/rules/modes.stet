@@ -61,6 +61,14 @@ pub fn option_for(letter: Str) -> Category? {
   Category.all.first_where(option => option.label.first_bytes(1).equals_no_case_ascii(letter))
 }
 
+// `spelled` is what has been typed of an option's name, from the letter that chose it. Returns that
+// with one more letter, if it's the name's next.
+pub fn spell_on(spelled: Str, letter: Str) -> Text? {
+  if spelled.is_empty() or letter.size != 1 { return none }
+  longer = "{spelled}{letter}"
+  if Category.all.any(option => option.label.lower_ascii().starts_with(longer)) { longer } else { none }
+}
+
 // `reached` is the element that the cursor is on afterward.
 pub fn Mode.after(self, asked: Gesture, reached: Node) -> Mode {
   match asked {
