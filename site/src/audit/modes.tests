@@ -74,6 +74,35 @@ test "a held Space opens the typing box, and leaves the old answer in it" {
   expect tab.value(css("#draft")) == "Robin"
 }
 
+fn hold(tab: BrowserTab, key: Str) {
+  tab.key_down(key)
+  for _ in 0..3 { tab.key_repeat(key) }
+  tab.key_up(key)
+}
+
+test "a held S comes back to the reader as a short press does, and a new press types" {
+  set_time_limit(120s)
+  tab = begin("Warm-up", 1)
+  press(tab, "tab tab")
+  type_keys(tab, "Robin Okafor")
+  press(tab, "tab shift+tab")
+  tab.click(css(".ticket"))
+  hold(tab, "s")
+  expect is_typing(tab) and tab.value(css("#draft")) == "Robin Okafor"
+  press(tab, "tab shift+tab")
+  expect heard(tab) == "Full name, edit, Robin Okafor, required"
+
+  tab.click(css(".ticket"))
+  press(tab, "s s a m tab shift+tab")
+  expect heard(tab) == "Full name, edit, sam, required"
+
+  // The old answer is still selected, so this replaces it.
+  tab.click(css(".ticket"))
+  hold(tab, "s")
+  hold(tab, "s")
+  expect tab.value(css("#draft")) == "ssss"
+}
+
 test "a refused claim starts focus mode, and one Escape opens the way out" {
   set_time_limit(120s)
   tab = begin("First audit", 6)
