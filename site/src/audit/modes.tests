@@ -103,6 +103,23 @@ test "a held S comes back to the reader as a short press does, and a new press t
   expect tab.value(css("#draft")) == "ssss"
 }
 
+test "a key that's held from outside the typing box never alters the answer, however it's reached" {
+  set_time_limit(120s)
+  way_back = each("#mode", "[aria-label='Previous tab stop']", ".actions button:nth-child(2)")
+  tab = begin("Warm-up", 1)
+  press(tab, "tab tab R o enter enter")
+  for key in ["s", "x", "7", "space", "backspace", "delete"] {
+    if way_back.contains("Previous") { press(tab, "tab") }
+    tab.click(css(".ticket"))
+    tab.key_down(key)
+    tab.click(css(way_back))
+    for _ in 0..2 { tab.key_repeat(key) }
+    tab.key_up(key)
+    expect is_typing(tab)
+    expect tab.value(css("#draft")) == "Ro"
+  }
+}
+
 test "a refused claim starts focus mode, and one Escape opens the way out" {
   set_time_limit(120s)
   tab = begin("First audit", 6)
