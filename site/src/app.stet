@@ -58,7 +58,7 @@ view Page() {
     class.light={@are_lights_on}
     class.dark={not @are_lights_on}
     on.keydown={controls.press(event)}
-    on.pointerdown={controls.stop_spelling()}
+    on.pointerdown={controls.forget_keys()}
   >
     match session.stage {
       :briefing(has_debrief) => <Briefing has_debrief={has_debrief}/>

@@ -44,6 +44,9 @@ pub var mode_changed_at: Int? = none
 // This is what has been typed of an option's name, if nothing else has been done since.
 var spelled = ""
 
+// This is the place on the keyboard of the latest key, if it went down in the typing box.
+var key_typed: Text? = none
+
 live is_under_way = session.stage is :audit(_, _)
 
 // Forgets what was open or half typed, as a reload does.
@@ -52,24 +55,34 @@ pub fn reset() {
   @dialog = none
   @error_left = none
   @mode_changed_at = none
-  stop_spelling()
+  forget_keys()
 }
 
-pub fn stop_spelling() { @spelled = "" }
+// A new key, a click or a gesture ends whatever the keys before it had begun.
+pub fn forget_keys() {
+  @spelled = ""
+  @key_typed = none
+}
 
 // Handles a key that's pressed anywhere on the page.
 pub fn press(event: KeyEvent, is_in_reader: Bool = false) {
   // The page's handler would take a letter that the reader passed over for a shortcut.
   if is_in_reader { event.stop_propagation() }
-  if event.key is "Shift" | "CapsLock" { return }
+  if not @is_under_way or event.key is "Shift" | "CapsLock" { return }
   spelled_before = copy @spelled
-  if not event.repeat { stop_spelling() }
-  keys = shortcuts.keys_of(event) else return
-  if not @is_under_way or (reader_only_keys.has(keys) and not is_in_reader) { return }
+  if not event.repeat {
+    forget_keys()
+    if event.in_text_field { @key_typed = event.code }
+  } else if event.in_text_field and (@key_typed != event.code or event.key == " ") {
+    // This was already held as the box got the focus, or is Space, which never repeats there.
+    event.prevent_default()
+  }
 
-  // The Space that opened the typing box may still be held, and mustn't type over the old answer.
-  if keys == "space" and event.repeat { event.prevent_default() }
-  if @mode == :choosing and not event.repeat and modes.spell_on(spelled_before, unshifted(keys)) is some(longer) {
+  keys = shortcuts.keys_of(event) else return
+  if reader_only_keys.has(keys) and not is_in_reader { return }
+  if @mode == :choosing
+      and not event.repeat
+      and modes.spell_on(spelled_before, unshifted(keys)) is some(longer) {
     event.prevent_default()
     @spelled = longer
     return
@@ -135,7 +148,7 @@ pub fn perform(asked: Gesture) {
   }
 
   :audit(_, Earshot { node, .. }) = session.stage else return
-  stop_spelling()
+  forget_keys()
   is_leaving_answer = hand_in() and asked is :move(_, _)
   if @mode.gesture_for(asked, node) is some(gesture) {
     @error_left = if is_leaving_answer { error_step() } else { none }

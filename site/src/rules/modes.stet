@@ -66,7 +66,11 @@ pub fn option_for(letter: Str) -> Category? {
 pub fn spell_on(spelled: Str, letter: Str) -> Text? {
   if spelled.is_empty() or letter.size != 1 { return none }
   longer = "{spelled}{letter}"
-  if Category.all.any(option => option.label.lower_ascii().starts_with(longer)) { longer } else { none }
+  if Category.all.any(option => option.label.lower_ascii().starts_with(longer)) {
+    longer
+  } else {
+    none
+  }
 }
 
 // `reached` is the element that the cursor is on afterward.
