@@ -1,5 +1,5 @@
 // Drives the built site in Chromium, for what a page test can't set up: the back/forward cache, high
-// contrast and keyboard layouts.
+// contrast, keyboard layouts and an exact scroll position.
 import { spawn } from "node:child_process";
 import { once } from "node:events";
 import { mkdtemp, readFile, rm } from "node:fs/promises";
@@ -106,6 +106,11 @@ class Tab {
     await this.settle();
   }
 
+  resize(width, height) {
+    const metrics = { width, height, deviceScaleFactor: 1, mobile: false };
+    return this.send("Emulation.setDeviceMetricsOverride", metrics);
+  }
+
   visit(url) { return this.navigate("Page.navigate", { url }); }
   reload() { return this.navigate("Page.reload"); }
 
@@ -186,12 +191,7 @@ export async function openTab(test) {
   test.after(() => send("Target.closeTarget", { targetId }));
   const tab = new Tab((await send("Target.attachToTarget", { targetId, flatten: true })).sessionId);
   await tab.send("Page.enable");
-  await tab.send("Emulation.setDeviceMetricsOverride", {
-    width: 1280,
-    height: 800,
-    deviceScaleFactor: 1,
-    mobile: false,
-  });
+  await tab.resize(1280, 800);
   await tab.visit(site);
   return tab;
 }
