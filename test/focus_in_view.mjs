@@ -62,8 +62,19 @@ test("no bar hides the focus, in the exercise or the debrief", async t => {
   await walk("#way-out", 21);
   assert.equal(await tab.run(() => document.activeElement.ariaLabel), "Withdraw finding 6, Missing label");
 
+  // In focus mode, the typing box is in the page's Tab order too.
+  await tab.press("s ArrowUp Enter");
+  for (const [from, shift] of [[".history", false], [".keypad button", true]]) {
+    await tab.run(from => {
+      document.querySelector(from).focus();
+      scrollBy(0, document.querySelector("#draft").getBoundingClientRect().top - 10);
+    }, from);
+    await tab.key("Tab", { shift });
+    assert.equal(await tab.run(() => document.activeElement.id), "draft");
+    assert.equal(await tab.run(fault), null);
+  }
+
   // The debrief's bar quotes the last line, and a long answer with an error makes it tallest.
-  await tab.press("s Enter");
   await tab.send("Input.insertText", { text: "W".repeat(40) });
   await tab.finish();
   await walk(".debrief .primary", 8);

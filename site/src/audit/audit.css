@@ -1,5 +1,5 @@
 .audit {
-  /* The bar's height is fixed, so that the reader knows how far to keep clear of it. */
+  /* The bar's height is fixed, so that what's below it knows how far to keep clear of it. */
   --top-bar: 3.75rem;
 
   display: grid;
@@ -21,6 +21,11 @@ header {
   height: var(--top-bar);
   border-bottom: 1px solid var(--border);
   background: var(--background);
+}
+
+/* A control that gets the focus comes into view clear of the bar, with room for its ring. */
+.audit > :global(:not(header, dialog) :is(button, [tabindex="0"])) {
+  scroll-margin-block: calc(var(--top-bar) + 0.5rem) 0.5rem;
 }
 
 h1 { margin: 0; font-size: 1.3rem; }

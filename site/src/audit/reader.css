@@ -41,7 +41,8 @@ li::marker { color: #77808d; }
 
 #reader:focus-within { outline: 2px solid var(--primary); outline-offset: -2px; }
 
-.history, #reader, #mode, #announcement, #announcement-start, #draft { scroll-margin-top: var(--top-bar); }
+#reader, #mode, #announcement, #announcement-start { scroll-margin-top: var(--top-bar); }
+#draft { scroll-margin-top: calc(var(--top-bar) + 0.5rem); }
 #mode { display: flex; flex-wrap: wrap; gap: 0 0.5rem; align-items: center; color: var(--muted-foreground); font-size: 0.9rem; }
 #announcement { position: relative; display: grid; gap: 1rem; align-self: start; max-height: 100%; }
 #announcement-start { position: absolute; top: 0; }

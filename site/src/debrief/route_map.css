@@ -4,6 +4,9 @@ svg { display: block; width: 100%; }
 
 .frame { position: relative; overflow: hidden; border: 1px solid var(--border); border-radius: 0.75rem; }
 
+/* These come into view clear of the replay's controls, even when those quote the longest line. */
+.frame :global(:is(button, [tabindex="0"])) { scroll-margin-block: 12rem 0.5rem; }
+
 /* The curtain, which rises as the debrief opens. */
 @media (prefers-reduced-motion: no-preference) {
   .frame::after {
