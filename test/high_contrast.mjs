@@ -67,4 +67,40 @@ for (const scheme of ["dark", "light"]) {
     const others = await tab.run(contrasts, "#rows [aria-selected=false]");
     assert.deepEqual(others.map(({ mark }) => mark), [1, 1, 1, 1]);
   });
+
+  test(`so is whatever else is chosen in ${scheme} high contrast, under the pointer too`, async t => {
+    const tab = await openInHighContrast(t, scheme);
+    const chosen = "[aria-selected=true], [aria-current], [aria-pressed=true], .choice:has(:checked)";
+    async function expectChosen(count) {
+      assert.equal((await expectClear(tab, chosen)).length, count);
+      for (let index = 0; index < count; index++) {
+        const point = await tab.run((chosen, index) => {
+          const element = document.querySelectorAll(chosen)[index];
+          element.scrollIntoView({ block: "center" });
+          const box = element.getBoundingClientRect();
+          return { x: box.x + box.width / 2, y: box.y + box.height / 2 };
+        }, chosen, index);
+        await tab.send("Input.dispatchMouseEvent", { type: "mouseMoved", ...point });
+        await expectClear(tab, chosen);
+      }
+    }
+
+    // A table of more than 25 findings has pages, of which one is chosen.
+    await expectChosen(1);
+    await tab.begin("Warm-up", 1);
+    for (let finding = 0; finding < 26; finding++) {
+      await tab.report("Missing label");
+      await tab.press("ArrowDown");
+    }
+
+    // The chosen row has no outline once Tab has taken the focus from it.
+    await tab.press("l ArrowRight Tab");
+    await expectChosen(2);
+    await tab.press("Escape r");
+    await tab.use("Silent error", " ");
+    await expectChosen(1);
+    await tab.press("Escape");
+    await tab.finish();
+    await expectChosen(1);
+  });
 }
