@@ -51,6 +51,17 @@ h1:focus { outline: none; }
 .choice:has(:checked) { border-color: var(--primary); background: var(--selected); }
 .choice small { display: block; color: var(--muted-foreground); font-size: 0.87rem; }
 
+/* Stet's look gives what's chosen the system's text color, so no fill of ours may go behind that. */
+@media (forced-colors: active) {
+  [aria-selected=true], [aria-current=page] {
+    background: Highlight !important;
+    color: HighlightText !important;
+    forced-color-adjust: none;
+  }
+
+  .choice:has(:checked) { outline: 3px solid Highlight; outline-offset: -1px; }
+}
+
 kbd.shortcut { gap: 2px; }
 
 kbd:not(.shortcut) {

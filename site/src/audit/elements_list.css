@@ -28,6 +28,10 @@ h2 { margin: 0; }
 #rows:focus { outline: none; }
 #rows:focus [aria-selected=true] { outline: 2px solid var(--primary); outline-offset: -2px; }
 
+@media (forced-colors: active) {
+  #rows:focus [aria-selected=true] { outline-color: HighlightText; outline-offset: -4px; }
+}
+
 @media (height < 24rem) {
   .elements { grid-template-rows: auto auto minmax(0, 1fr); gap: 0.25rem; }
   .keys { display: none; }
