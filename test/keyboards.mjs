@@ -41,8 +41,7 @@ const layouts = {
   Hindi: "ो व म ् ा ि ु प ग र क त स ल द ज ौ ी े ू ह न ै ं ब ॆ",
 };
 
-// Uses every letter key, and returns all that the reader said and showed. `letter` is the one that's
-// at that place on a US keyboard.
+// Uses every letter key, and returns all that the reader said and showed.
 async function exercise(t, keys) {
   const tab = await openTab(t);
   const record = [];
@@ -68,13 +67,15 @@ async function exercise(t, keys) {
 }
 
 test("the reader does the same on any of these keyboards as on a US one", async t => {
-  const expected = await exercise(t, us);
   assert.deepEqual(
-    expected.slice(-5),
+    (await exercise(t, us)).slice(-5),
     ["Travel", "Meals", "Hotel", "Equipment", "Equipment"].map(option => `Category, combo box, ${option}, required`),
   );
-  for (const [name, keys] of Object.entries(layouts)) {
-    assert.deepEqual(await exercise(t, keys.split(" ")), expected, name);
+  for (const [name, layout] of Object.entries(layouts)) {
+    // A key that gives a sign, as the Greek and Hebrew Q do, is that sign on any keyboard.
+    const keys = layout.split(" ");
+    const latin = keys.map((key, at) => ";/'".includes(key) ? key : us[at]);
+    assert.deepEqual(await exercise(t, keys), await exercise(t, latin), name);
   }
 });
 

@@ -1,4 +1,5 @@
 // Turns the tester's keys and clicks into commands.
+import browser
 import widgets/shortcuts { Keys }
 import ../rules/barriers { Defect }
 import ../rules/earshot { Earshot }
@@ -78,7 +79,7 @@ pub fn press(event: KeyEvent, is_in_reader: Bool = false) {
     event.prevent_default()
   }
 
-  keys = shortcuts.keys_of(event) else return
+  keys = shortcuts.keys_of(KeyEvent { ..event, key: latin_key(event) }) else return
   if reader_only_keys.has(keys) and not is_in_reader { return }
   if @mode == :choosing
       and not event.repeat
@@ -99,6 +100,17 @@ pub fn press(event: KeyEvent, is_in_reader: Bool = false) {
   }
 
   if intent is :perform(:choose(_)) { @spelled = unshifted(keys) }
+}
+
+// Takes a letter that isn't Latin for the one at its place on a US keyboard, which is in its code,
+// as in "KeyH". Marks count, since alphabets such as Thai and Hindi write vowels with them.
+fn latin_key(event: KeyEvent) -> Text {
+  other_letter = RegExp(`(?![\p{sc=Latin}\p{sc=Common}\p{sc=Inherited}])[\p{L}\p{M}]`, "u")
+  if event.code.strip_prefix("Key") is some(letter) and other_letter.test(event.key) {
+    letter
+  } else {
+    event.key
+  }
 }
 
 fn unshifted(keys: Str) -> Str { keys.strip_prefix("shift+") else keys }
