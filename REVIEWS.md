@@ -1,5 +1,7 @@
 # Reviews
 
+Every bug and question below has since been mended or decided. README.md lists what stays as known limits.
+
 ## 8 January 2027, a second look, of commit 90ff70e
 
 Four more bugs, all in how the page is seen and worked. None changes a verdict. The code is the same as
