@@ -25,6 +25,14 @@ var mark: Text? = none
 // A message makes the browser drop any copy that it has kept for Back or Forward. That copy is then
 // loaded again, and usually in a new process.
 var other_copies = BroadcastChannel(journal_key)
+var writes = 0
+
+task drop_other_copies {
+  run while @writes > 0
+  restart on @writes
+
+  @other_copies.post_message("changed")
+}
 
 task listen {
   @other_copies.on_message(_ => {})
@@ -42,7 +50,7 @@ pub fn write(text: Text?) -> Bool {
   if not Storage.set(:tab, journal_key, text) { return false }
   @journal = text
   spend_mark()
-  @other_copies.post_message("changed")
+  @writes += 1
   true
 }
 
