@@ -1,5 +1,5 @@
 import test_tabs { css, open_tab }
-import ./tester { begin, fill, fill_claim, finish, heard, press, report }
+import ./tester { begin, fill, fill_claim, finish, heard, hold, press, report }
 
 with test_tabs
 
@@ -106,9 +106,7 @@ test "the browser keeps its own shortcuts" {
 test "a held Space ticks a box once" {
   tab = begin("Warm-up", 1)
   press(tab, "up up")
-  tab.key_down("space")
-  tab.key_repeat("space")
-  tab.key_up("space")
+  hold(tab, "space", repeats: 1)
   expect heard(tab) == "This expense was for work, checkbox, checked, required"
 }
 

@@ -1,6 +1,6 @@
 // Where the page's own controls are as Tab and Shift+Tab reach them.
 import test_tabs { BrowserTab, css }
-import ./tester { begin, choose, press, report }
+import ./tester { begin, press, report, step_out }
 
 with test_tabs
 
@@ -11,11 +11,6 @@ fn expect_focus_below(tab: BrowserTab, bar: Str, height: Int) {
   (focus, cover) = (tab.bounding_box(css(":focus")), tab.bounding_box(css(bar)))
   expect focus.y - ring >= cover.y + cover.height
   expect focus.y + focus.height + ring <= F64(height)
-}
-
-fn step_out(tab: BrowserTab) {
-  press(tab, "escape")
-  choose(tab, "Give me my Tab key back")
 }
 
 test "Shift+Tab brings a Withdraw button, and each of the keypad's, into view below the top bar" {

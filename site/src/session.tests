@@ -1,7 +1,8 @@
-import test_tabs { BrowserTab, css, open_blank_tab, open_tab }
+import test_tabs { BrowserTab, css, open_tab }
 import uuid
-import ./tab_storage { journal_key }
-import ./tester { begin, finish, heard, lift, mode, next_field, press, report, resume_warm_up }
+import ./tester {
+  begin, download, finish, heard, lift, mode, next_field, open_saved, press, report, resume_warm_up,
+}
 
 with test_tabs
 
@@ -50,9 +51,7 @@ test "the way out works when nothing can be saved" {
 }
 
 test "a damaged journal leads to the briefing" {
-  tab = open_blank_tab()
-  tab.store(:tab, journal_key, `{"assignment": 7`)
-  tab.visit("/")
+  tab = open_saved(`{"assignment": 7`)
   expect tab.is_visible("Start the exercise")
 }
 
@@ -60,9 +59,7 @@ test "a very long exercise can be resumed and finished" {
   set_time_limit(120s)
   commands = List.filled(3000, Command.perform(:move(:line, :forward)))
   journal = Journal { assignment: Assignment { level: :warm_up, number: 1 }, commands }
-  tab = open_blank_tab()
-  tab.store(:tab, journal_key, json.encode(journal))
-  tab.visit("/")
+  tab = open_saved(json.encode(journal))
 
   // That's 111 times round the 27 lines, and three more.
   expect heard(tab) == "Your details, heading level 2" and tab.count(css(".line")) == 100
@@ -77,10 +74,7 @@ fn long_debrief() -> BrowserTab {
   for step in 0..=26 { commands.push(:report(step, :vague_link, "")) }
   commands.push(:finish)
   journal = Journal { assignment: Assignment { level: :full_audit, number: 1 }, commands }
-  tab = open_blank_tab()
-  tab.store(:tab, journal_key, json.encode(journal))
-  tab.visit("/")
-  tab
+  open_saved(json.encode(journal))
 }
 
 // Reads the table of findings from this page to its last.
@@ -167,7 +161,7 @@ test "the last debrief can be gone back to, just as it was, and only in its own 
   set_time_limit(120s)
   tab = debrief_of_a_guess()
   debrief = tab.screen()
-  tab.click("Download the report")
+  downloaded = download(tab)
   tab.click("Try another form")
   if each(false, true) { tab.reload() }
   press(tab, "f r escape")
@@ -178,8 +172,7 @@ test "the last debrief can be gone back to, just as it was, and only in its own 
   tab.click(back)
   press(tab, "f r escape")
   expect tab.screen() == debrief and tab.is_focused(css("h1"))
-  tab.click("Download the report")
-  expect tab.downloads()[1].text() == tab.downloads()[0].text()
+  expect download(tab) == downloaded
   tab.reload()
   expect tab.screen() == debrief
 }
@@ -216,9 +209,7 @@ test "an exercise that was saved before a debrief could be set aside still resum
     + `{"perform":{"move":["field","forward"]}},{"perform":{"move":["field","forward"]}},`
     + `{"report":[2,"missing_label",""]},`
     + `{"perform":{"type_in":"x"}},{"perform":{"move":["line","backward"]}}]}`
-  tab = open_blank_tab()
-  tab.store(:tab, journal_key, older_journal)
-  tab.visit("/")
+  tab = open_saved(older_journal)
   expect heard(tab) == "Full name, edit, blank, required" and tab.is_visible("Your findings (1)")
   finish(tab)
   expect tab.is_visible("You found 1 of 3 barriers")

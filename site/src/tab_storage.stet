@@ -8,7 +8,7 @@
 import browser
 import uuid
 
-pub const journal_key = "exercise"
+const journal_key = "exercise"
 const mark_key = "exercise-mark"
 const spent_key = "spent-marks"
 

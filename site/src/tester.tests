@@ -17,27 +17,41 @@ pub fn begin(level: Str, number: Int) -> BrowserTab {
   tab
 }
 
+// This is written out, and not imported, since exercises that are already saved are under it.
+const journal_key = "exercise"
+
+// Opens the page in a tab that has this journal saved.
+pub fn open_saved(journal: Str) -> BrowserTab {
+  tab = open_blank_tab()
+  tab.store(:tab, journal_key, journal)
+  tab.visit("/")
+  tab
+}
+
+pub fn saved_journal(tab: BrowserTab) -> Text? { tab.stored(:tab, journal_key) }
+
 pub const next_field = `{"move":["field","forward"]}`
 
 // Opens a warm-up that was saved before there were modes. Its gestures are as they were written
 // then.
 pub fn resume_warm_up(gestures: List<Text>) -> BrowserTab {
   commands = gestures.map(gesture => `{"perform":` + gesture + "}").join(",")
-  tab = open_blank_tab()
-  tab.store(
-    :tab,
-    "exercise",
+  open_saved(
     `{"assignment":{"level":"warm_up","number":1},"commands":[`
       + commands
-      + `],"is_set_aside":false}`,
+      + `],"is_set_aside":false}`
   )
-  tab.visit("/")
-  tab
 }
 
 // Presses each of the keys, which have spaces between them.
 pub fn press(tab: BrowserTab, keys: Str) {
   for key in keys.split(' ') { tab.press(key) }
+}
+
+pub fn hold(tab: BrowserTab, key: Str, repeats: Int = 3) {
+  tab.key_down(key)
+  for _ in 0..repeats { tab.key_repeat(key) }
+  tab.key_up(key)
 }
 
 pub fn heard(tab: BrowserTab) -> Text { tab.texts(css(".spoken")).join("\n") }
@@ -85,14 +99,31 @@ pub fn lift(tab: BrowserTab) {
   choose(tab, "Lift me past this spot")
 }
 
+pub fn step_out(tab: BrowserTab) {
+  tab.press("escape")
+  choose(tab, "Give me my Tab key back")
+}
+
 pub fn finish(tab: BrowserTab) {
   tab.press("escape")
   choose(tab, "Finish and turn the lights on")
 }
 
-pub fn report(tab: BrowserTab, defect: Str, note: Str = "") {
-  tab.press("r")
+// Fills in the report dialog that's open, and files the finding.
+pub fn file(tab: BrowserTab, defect: Str, note: Str = "") {
   choose(tab, defect)
   if not note.is_empty() { tab.type("Note (optional)", note) }
   tab.click("File the finding")
+}
+
+pub fn report(tab: BrowserTab, defect: Str, note: Str = "") {
+  tab.press("r")
+  file(tab, defect, note: note)
+}
+
+// Downloads the debrief's report, and returns its text.
+pub fn download(tab: BrowserTab) -> Text {
+  before = tab.downloads().size
+  tab.click("Download the report")
+  tab.downloads()[before].text()
 }

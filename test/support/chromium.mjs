@@ -124,7 +124,7 @@ class Tab {
   }
 
   // `code` is the key's place on the keyboard.
-  async key(key, { code, shift = false, repeats = 0 } = {}) {
+  async key(key, { code, shift = false } = {}) {
     const isLetter = /^[a-z]$/i.test(key);
     const event = {
       key,
@@ -133,11 +133,8 @@ class Tab {
       windowsVirtualKeyCode: keyCodes[key],
     };
     const text = key === "Enter" ? "\r" : key.length === 1 ? key : undefined;
-    for (let i = 0; i <= repeats; i++) {
-      await this.send("Input.dispatchKeyEvent", { ...event, type: "keyDown", text, autoRepeat: i > 0 });
-      await this.settle();
-    }
-
+    await this.send("Input.dispatchKeyEvent", { ...event, type: "keyDown", text });
+    await this.settle();
     await this.send("Input.dispatchKeyEvent", { ...event, type: "keyUp" });
   }
 

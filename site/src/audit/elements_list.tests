@@ -1,6 +1,7 @@
 import test_tabs { BrowserTab, css, role }
 import ../tester {
-  announcement_count, begin, choose, finish, heard, lift, mode, press, report, type_keys,
+  announcement_count, begin, choose, finish, heard, hold, lift, mode, press, report, saved_journal,
+  type_keys,
 }
 import ./voice { FakeVoice, Voice, spoken }
 
@@ -61,7 +62,7 @@ test "the arrows stop at the ends, each new row is spoken, and looking changes n
   tab = begin("Warm-up", 1)
   press(tab, "k")
   tab.click("Speak aloud")
-  saved = tab.stored(:tab, "exercise")
+  saved = saved_journal(tab)
   for (keys, section, line) in [
     ("l", "Headings", title),
     ("up", "Headings", title),
@@ -80,7 +81,7 @@ test "the arrows stop at the ends, each new row is spoken, and looking changes n
   press(tab, "escape")
   expect spoken() == [policy, title, details, policy, help, name, staff, policy, title]
   expect tab.count(css("dialog")) == 0 and tab.is_focused(css("#reader"))
-  expect heard(tab) == policy and saved is not none and tab.stored(:tab, "exercise") == saved
+  expect heard(tab) == policy and saved is not none and saved_journal(tab) == saved
 }
 
 test "two rows that sound the same are each spoken" {
@@ -134,9 +135,7 @@ test "Close goes nowhere, and a held Enter goes to a row just once" {
   expect tab.count(css("dialog, .line")) == 0
   tab.focus("Elements list")
   for keys in ["right", "s"] {
-    tab.key_down("enter")
-    for _ in 0..3 { tab.key_repeat("enter") }
-    tab.key_up("enter")
+    hold(tab, "enter")
     press(tab, keys)
   }
 

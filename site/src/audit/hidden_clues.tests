@@ -7,7 +7,7 @@ import ../rules/navigation { trap_around }
 import ../rules/parts { Part }
 import ../tester { begin, choose, finish, heard, lift, press }
 import ../wording
-import ./voice { FakeVoice, Voice }
+import ./voice { FakeVoice, Voice, spoken }
 
 const forms: List<(Level, FormNumber)> = [
   (:full_audit, 2), (:full_audit, 9), (:full_audit, 10), (:first_audit, 3),
@@ -106,8 +106,8 @@ test "no hidden clue is shown, spoken or put in an attribute before the debrief"
   }
 
   press(tab, "s")
-  spoken = Voice.say.calls.map(call => call.args.text).join("\n")
-  expect spoken.ends_with(heard(tab)) and clues.filter(clue => spoken.contains(clue)) == []
+  said = spoken().join("\n")
+  expect said.ends_with(heard(tab)) and clues.filter(clue => said.contains(clue)) == []
 
   // The search does find a clue that's there. A vague link's better words are in its lesson.
   finish(tab)

@@ -1,6 +1,8 @@
 // How focus mode starts and ends, and what the keys do in it.
 import test_tabs { BrowserTab, css }
-import ../tester { announcement_count, begin, choose, fill, finish, heard, mode, press, type_keys }
+import ../tester {
+  announcement_count, begin, choose, fill, finish, heard, hold, mode, press, type_keys,
+}
 
 with test_tabs
 
@@ -68,16 +70,8 @@ test "a held Space opens the typing box, and leaves the old answer in it" {
   tab = begin("Warm-up", 1)
   press(tab, "f")
   fill(tab, "Robin")
-  tab.key_down("space")
-  for _ in 0..3 { tab.key_repeat("space") }
-  tab.key_up("space")
+  hold(tab, "space")
   expect tab.value(css("#draft")) == "Robin"
-}
-
-fn hold(tab: BrowserTab, key: Str) {
-  tab.key_down(key)
-  for _ in 0..3 { tab.key_repeat(key) }
-  tab.key_up(key)
 }
 
 test "a held S comes back to the reader as a short press does, and a new press types" {

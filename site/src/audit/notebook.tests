@@ -1,5 +1,5 @@
 import test_tabs { css }
-import ../tester { begin, choose, finish, heard, press, report }
+import ../tester { begin, choose, file, finish, heard, press, report }
 
 with test_tabs
 
@@ -58,8 +58,7 @@ test "an earlier line can be reported from the transcript" {
   press(tab, "f f f")
   tab.click("Report line 3")
   expect tab.texts(css("dialog .quote")) == ["edit, blank, required"]
-  choose(tab, "Missing label")
-  tab.click("File the finding")
+  file(tab, "Missing label")
   finish(tab)
   expect tab.is_visible("You found 1 of 3 barriers")
 }
@@ -71,8 +70,7 @@ test "a line is reported by its own number once the oldest are no longer drawn" 
   press(tab, "f f f")
   expect tab.count(css(".line")) == 100
   tab.click("Report line 103")
-  choose(tab, "Missing label")
-  tab.click("File the finding")
+  file(tab, "Missing label")
   finish(tab)
   expect tab.is_visible("You found 1 of 3 barriers")
 }
@@ -81,8 +79,7 @@ test "a report that's begun while typing is about that field" {
   tab = begin("First audit", 6)
   press(tab, "h h f enter 4")
   tab.click("Report a barrier")
-  choose(tab, "Silent error")
-  tab.click("File the finding")
+  file(tab, "Silent error")
   expect tab.texts(css(".notebook .heard")) == ["Date of expense, edit, 4, required"]
   finish(tab)
   expect tab.is_visible("You found 1 of 3 barriers")

@@ -1,9 +1,10 @@
 // Where the report dialog, the list of findings and the download say that a finding is.
-import test_tabs { BrowserTab, css, open_blank_tab }
+import test_tabs { BrowserTab, css }
 import ../tester {
-  announcement_count, begin, choose, finish, heard, lift, press, report, type_keys,
+  announcement_count, begin, download, file, fill, finish, heard, lift, open_saved, press, report,
+  type_keys,
 }
-import ./voice { FakeVoice, Voice }
+import ./voice { FakeVoice, Voice, spoken }
 
 with test_tabs, Voice = FakeVoice {}
 
@@ -11,23 +12,14 @@ fn places(tab: BrowserTab) -> List<Text> { tab.texts(css(".notebook .place")) }
 
 fn place_and_line(tab: BrowserTab) -> List<Text> { tab.texts(css("dialog :is(.place, .quote)")) }
 
-fn downloaded_lines(tab: BrowserTab) -> List<Text> {
-  tab.click("Download the report")
-  tab.downloads()[0].text().lines().map(line => "{line}")
-}
-
-fn file(tab: BrowserTab, defect: Str) {
-  choose(tab, defect)
-  tab.click("File the finding")
-}
+fn downloaded_lines(tab: BrowserTab) -> List<Text> { download(tab).lines().map(line => "{line}") }
 
 test "the place comes before the quoted line, in the dialog, the list and the download" {
   tab = begin("Warm-up", 1)
   press(tab, "f f f f f f f r")
   expect place_and_line(tab)
     == ["Amount, under The expense (step 8)", "Amount, edit, blank, required"]
-  tab.type("Note (optional)", "No message")
-  file(tab, "Silent error")
+  file(tab, "Silent error", note: "No message")
   expect tab.texts(css(".notebook li :is(strong, p)")) == [
     "Silent error",
     "Amount, under The expense (step 8)",
@@ -128,20 +120,18 @@ test "a place isn't spoken, and stays as it was when the answer changes" {
   filed: List<Text> = ["Full name, under Your details (step 4)", "Full name, edit, Robin, required"]
   expect place_and_line(tab) == filed
   file(tab, "Silent error")
-  tester.fill(tab, "Sam")
+  fill(tab, "Sam")
   expect heard(tab) == "Full name, edit, Sam, required"
   expect tab.texts(css(".notebook li p")) == filed
-  expect voice.spoken().has(heard(tab))
-  expect voice.spoken().all(line => not line.contains("under") and not line.contains("step"))
+  expect spoken().has(heard(tab))
+  expect spoken().all(line => not line.contains("under") and not line.contains("step"))
 }
 
 test "a finding that was saved before there were places gets one" {
-  tab = open_blank_tab()
   saved = `{"assignment":{"level":"warm_up","number":1},"commands":[`
     + `{"perform":{"jump":{"section":"fields","at":8}}},{"report":[1,"focus_trap",""]}`
     + `],"is_set_aside":false}`
-  tab.store(:tab, "exercise", saved)
-  tab.visit("/")
+  tab = open_saved(saved)
   expect places(tab) == ["Euros, under The expense (step 2)"]
 }
 

@@ -1,5 +1,5 @@
 import test_tabs { BrowserTab, becomes_true, css, role }
-import ../tester { begin, choose, fill, heard, press, windows }
+import ../tester { begin, fill, heard, press, step_out, windows }
 
 with test_tabs
 
@@ -73,8 +73,7 @@ test "the console keeps its size when the reader loses the focus, in any window"
 
 // Steps out of the reader, and expects the transcript to be one stop, just before the keypad.
 fn tab_to_transcript(tab: BrowserTab) {
-  press(tab, "escape")
-  choose(tab, "Give me my Tab key back")
+  step_out(tab)
   press(tab, "tab")
   expect tab.is_focused(role(:region, "Transcript"))
   press(tab, "tab")

@@ -1,7 +1,7 @@
 // Typing in the combo box, against a plain model of the rule.
 import random
 import test_tabs { BrowserTab, css }
-import ../tester { begin, press }
+import ../tester { begin, hold, press }
 
 with test_tabs
 
@@ -52,9 +52,7 @@ test "whatever is typed in the combo box, and whatever comes between, the choice
       for at, letter in word.bytes {
         if at == break_at { interrupt(tab, edit model, interruption) }
         key = if rng.below(3) == 0 { "{Char(letter)}".upper_ascii() } else { "{Char(letter)}" }
-        tab.key_down(key)
-        if interruption == :held_letter { tab.key_repeat(key) }
-        tab.key_up(key)
+        hold(tab, key, repeats: if interruption == :held_letter { 1 } else { 0 })
         model.type(letter)
       }
     }

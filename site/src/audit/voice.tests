@@ -1,5 +1,5 @@
 import test_tabs { css }
-import ../tester { begin, finish, press, type_answer }
+import ../tester { announcement_count, begin, finish, press, type_answer }
 
 pub data FakeVoice { is_installed: Bool = true }
 
@@ -42,5 +42,5 @@ test "an error is given as its field is left, and then the next element"
   expect spoken()[3..] == ["Focus mode"] + lines + ["Browse mode"]
   expect tab.texts(css("[aria-live] .spoken")) == lines
   finish(tab)
-  expect tab.texts(css(".stats dd"))[2] == "5"
+  expect announcement_count(tab) == "5"
 }

@@ -1,5 +1,5 @@
 import test_tabs { css }
-import ../tester { begin, choose, finish, heard, lift, press, report }
+import ../tester { begin, choose, finish, heard, hold, lift, press, report, step_out }
 
 with test_tabs
 
@@ -21,8 +21,8 @@ test "the pointer alone ends the exercise from inside a trap" {
 
 test "a lift goes on from beyond the trap" {
   tab = begin("First audit", 6)
-  press(tab, "f f f escape")
-  choose(tab, "Lift me past this spot")
+  press(tab, "f f f")
+  lift(tab)
   expect heard(tab) == "The expense, heading level 2"
   press(tab, "tab")
   expect heard(tab) == "Date of expense, edit, blank, required"
@@ -67,8 +67,7 @@ test "Escape works while typing, and carrying on loses nothing" {
 
 test "the reader isn't a trap itself" {
   tab = begin("Warm-up", 1)
-  press(tab, "escape")
-  choose(tab, "Give me my Tab key back")
+  step_out(tab)
   expect tab.is_focused("Way out")
   for _ in 0..4 {
     if not tab.is_focused("Previous line") { press(tab, "tab") }
@@ -93,9 +92,7 @@ test "the next exercise starts afresh" {
 test "the way out stays open while Escape is held" {
   tab = begin("First audit", 6)
   press(tab, "f f f")
-  tab.key_down("escape")
-  for _ in 0..3 { tab.key_repeat("escape") }
-  tab.key_up("escape")
+  hold(tab, "escape")
   expect tab.is_visible("Carry on")
 }
 

@@ -1,5 +1,5 @@
 import test_tabs { BrowserTab, css }
-import ../tester { begin, fill, finish, heard, press, report, type_answer }
+import ../tester { begin, download, fill, finish, heard, press, report, type_answer }
 
 with test_tabs
 
@@ -10,8 +10,7 @@ fn expect_silent_error(tab: BrowserTab, outcome: Str, note: Str) {
   finish(tab)
   expect tab.texts(css("article:has(.trigger) :is(h3, .badge, .trigger)"))
     == ["Silent error: Date of expense", outcome, note]
-  tab.click("Download the report")
-  expect tab.downloads()[0].text().ends_with("""
+  expect download(tab).ends_with("""
     Planted barriers
     - Silent error: Date of expense ({outcome})
       {note}

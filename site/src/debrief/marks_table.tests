@@ -1,5 +1,5 @@
 import test_tabs { BrowserTab, css }
-import ../tester { begin, finish, press, report }
+import ../tester { begin, download, finish, press, report }
 
 with test_tabs
 
@@ -33,8 +33,7 @@ test "each finding gets its verdict, and the totals agree" {
 test "the report says what the debrief does" {
   set_time_limit(120s)
   tab = mixed_audit()
-  tab.click("Download the report")
-  expect tab.downloads()[0].text() == """
+  expect download(tab) == """
     Testing Without the Screen: First audit, form 6
     You found 1 of 3 barriers
     The claim: Not sent
@@ -84,8 +83,7 @@ test "a debrief with nothing to list says so" {
   tab = begin("Warm-up", 1)
   finish(tab)
   expect tab.is_visible("This form had no barriers") and tab.is_visible("You filed no findings.")
-  tab.click("Download the report")
-  expect tab.downloads()[0].text().ends_with("Findings\nNone\n\nPlanted barriers\nNone\n")
+  expect download(tab).ends_with("Findings\nNone\n\nPlanted barriers\nNone\n")
 }
 
 test "a barrier that's reported with the wrong defect is still shown as missed" {

@@ -1,13 +1,13 @@
 import test_tabs { BrowserTab, css, wait }
-import ../tester { begin, choose, finish, press }
+import ../tester { begin, finish, lift, press }
 
 with test_tabs
 
 // Goes by link, heading and field into the trap, round it twice, and out by a lift.
 fn tour() -> BrowserTab {
   tab = begin("First audit", 6)
-  press(tab, "down k h f f f tab tab tab h escape")
-  choose(tab, "Lift me past this spot")
+  press(tab, "down k h f f f tab tab tab h")
+  lift(tab)
   finish(tab)
   tab
 }
