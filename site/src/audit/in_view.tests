@@ -1,6 +1,6 @@
 // What the tester can see of the reader without scrolling.
 import test_tabs { BoundingBox, BrowserTab, css, open_tab, wait }
-import ../tester { choose, next_field, press, resume_warm_up, type_answer, windows }
+import ../tester { begin, choose, press, type_answer, windows }
 
 with test_tabs
 
@@ -102,7 +102,8 @@ test "in any window, each key brings the announcement into view, wherever the pa
 test "in a small window, the mode, the typing box and the list's chosen row are in view" {
   set_time_limit(120s)
   (width, height) = each((320, 568), (640, 400), (320, 256))
-  tab = resume_warm_up(List.filled(6, next_field) + List.filled(3, `"activate"`))
+  tab = begin("Warm-up", 1)
+  press(tab, "f f f f f f enter t enter")
   tab.resize(width, height)
   for (key, boxes) in [("tab", 1), ("enter", 0)] {
     press(tab, key)

@@ -60,7 +60,7 @@ pub fn Form.choose(edit self, part: Part, option: Category) {
 pub fn Form.activate(edit self, part: Part) {
   match part.role {
     :link => _ = @visited.add(part)
-    // The reader no longer asks for this, but an older saved exercise may.
+    // Only an older save asks for this. The reader uses `choose`.
     :combo_box => @set_answer(part, category_after(@answer(part)).label)
     :checkbox => @set_answer(part, if @is_on(part) { "" } else { ticked })
     :file_button => @set_answer(part, receipt_file)
@@ -91,6 +91,7 @@ pub fn category_named(label: Str) -> Category? {
   Category.all.first_where(category => category.label == label)
 }
 
+// Enter once stepped through the options, and exercises that were saved then still play that way.
 fn category_after(current: Str) -> Category {
   category = category_named(current) else return Category.all[0]
   Category.all[(Int(category) + 1) % Category.all.size]

@@ -25,7 +25,7 @@ test "a filled form is confirmed, until it's changed" {
   var form = filled_form()
   form.activate(:send)
   expect form.shows(:confirmation)
-  form.activate(each(Part.euros, Part.category, Part.declaration))
+  form.activate(each(Part.euros, Part.declaration))
   expect not form.shows(:confirmation)
 }
 
@@ -43,12 +43,20 @@ test "a choice undoes a confirmation only if it changes the answer" (option: Cat
   expect form.answer(:category) == option.label and form.is_confirmed == (option == :travel)
 }
 
-test "the categories go round" {
+test "in an older save, activating the combo box goes round its options" {
   var form = Form()
   for expected in ["Meals", "Hotel", "Travel", "Equipment", "Meals"] {
     form.activate(:category)
     expect form.answer(:category) == expected
   }
+}
+
+test "in an older save, activating the combo box undoes a confirmation" {
+  var form = filled_form()
+  form.activate(:send)
+  expect form.shows(:confirmation)
+  form.activate(:category)
+  expect not form.shows(:confirmation)
 }
 
 test "each widget has one button pressed" (clicks: List<Part>, widget: Widget) {

@@ -6,7 +6,7 @@ pub fn filled_form() -> Form {
   form.type_in(:full_name, "Robin Okafor")
   form.type_in(:staff_number, "20417")
   form.type_in(:date, "04/01/2027")
-  for _ in 0..3 { form.activate(:category) }
+  form.choose(:category, :travel)
   form.type_in(:amount, "48.60")
   form.activate(:receipt)
   form.activate(:declaration)
