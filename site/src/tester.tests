@@ -63,7 +63,11 @@ pub fn type_keys(tab: BrowserTab, text: Str) {
   }
 }
 
+pub fn category_line(option: Str) -> Text { "Category, combo box, {option}, required" }
+
 pub fn mode(tab: BrowserTab) -> Text { tab.texts(css("#mode .badge")).join("\n") }
+
+pub fn is_typing(tab: BrowserTab) -> Bool { tab.count(css("#draft:focus")) == 1 }
 
 pub fn announcement_count(tab: BrowserTab) -> Text { tab.texts(css(".stats dd"))[2] }
 

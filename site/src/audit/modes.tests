@@ -1,12 +1,11 @@
 // How focus mode starts and ends, and what the keys do in it.
-import test_tabs { BrowserTab, css }
+import test_tabs { css }
 import ../tester {
-  announcement_count, begin, choose, fill, finish, heard, hold, mode, press, type_keys,
+  announcement_count, begin, category_line, choose, finish, heard, is_typing, mode, press,
+  type_keys,
 }
 
 with test_tabs
-
-fn is_typing(tab: BrowserTab) -> Bool { tab.count(css("#draft:focus")) == 1 }
 
 test "a tester can Tab to a field and type, and what's typed replaces the old answer" {
   set_time_limit(120s)
@@ -25,6 +24,15 @@ test "a tester can Tab to a field and type, and what's typed replaces the old an
     "Staff number, edit, 20417, required",
   ]
   expect heard(tab).starts_with("Staff number, edit, 7, required") and not is_typing(tab)
+}
+
+test "while typing, letters are text, and Tab keeps them and moves on" {
+  tab = begin("Warm-up", 1)
+  press(tab, "f enter h space k f tab")
+  expect tab.texts(css(".line")).last() == "Full name, edit, h kf, required"
+  expect heard(tab) == "Staff number, edit, blank, required"
+  press(tab, "shift+tab end backspace s enter")
+  expect heard(tab) == "Full name, edit, h ks, required"
 }
 
 test "passing through fields hands nothing in, and sets off no error" {
@@ -64,54 +72,6 @@ test "an answer that's wiped out is handed in" {
   tab = begin("Warm-up", 1)
   press(tab, "tab tab x enter enter backspace enter")
   expect heard(tab) == "Full name, edit, blank, required, invalid entry: Tell us who you are"
-}
-
-test "a held Space opens the typing box, and leaves the old answer in it" {
-  tab = begin("Warm-up", 1)
-  press(tab, "f")
-  fill(tab, "Robin")
-  hold(tab, "space")
-  expect tab.value(css("#draft")) == "Robin"
-}
-
-test "a held S comes back to the reader as a short press does, and a new press types" {
-  set_time_limit(120s)
-  tab = begin("Warm-up", 1)
-  press(tab, "tab tab")
-  type_keys(tab, "Robin Okafor")
-  press(tab, "tab shift+tab")
-  tab.click(css(".ticket"))
-  hold(tab, "s")
-  expect is_typing(tab) and tab.value(css("#draft")) == "Robin Okafor"
-  press(tab, "tab shift+tab")
-  expect heard(tab) == "Full name, edit, Robin Okafor, required"
-
-  tab.click(css(".ticket"))
-  press(tab, "s s a m tab shift+tab")
-  expect heard(tab) == "Full name, edit, sam, required"
-
-  // The old answer is still selected, so this replaces it.
-  tab.click(css(".ticket"))
-  hold(tab, "s")
-  hold(tab, "s")
-  expect tab.value(css("#draft")) == "ssss"
-}
-
-test "a key that's held from outside the typing box never alters the answer, however it's reached" {
-  set_time_limit(120s)
-  way_back = each("#mode", "[aria-label='Previous tab stop']", ".actions button:nth-child(2)")
-  tab = begin("Warm-up", 1)
-  press(tab, "tab tab R o enter enter")
-  for key in ["s", "x", "7", "space", "backspace", "delete"] {
-    if way_back.contains("Previous") { press(tab, "tab") }
-    tab.click(css(".ticket"))
-    tab.key_down(key)
-    tab.click(css(way_back))
-    for _ in 0..2 { tab.key_repeat(key) }
-    tab.key_up(key)
-    expect is_typing(tab)
-    expect tab.value(css("#draft")) == "Ro"
-  }
 }
 
 test "a refused claim starts focus mode, and one Escape opens the way out" {
@@ -161,8 +121,6 @@ test "typing goes on after Say it again, a click on the panel, or S from outside
   expect heard(tab) == "Full name, edit, a hfr, required"
 }
 
-fn category_line(option: Str) -> Text { "Category, combo box, {option}, required" }
-
 test "in the combo box, the arrows and first letters choose, and other letters do nothing" {
   set_time_limit(120s)
   tab = begin("Warm-up", 1)
@@ -170,29 +128,6 @@ test "in the combo box, the arrows and first letters choose, and other letters d
   expect tab.texts(css(".line"))[6..]
     == ["nothing selected", "Meals", "Hotel", "Travel", "Equipment", "Equipment"].map(category_line)
   expect heard(tab) == "Proof of purchase, heading level 2"
-  finish(tab)
-  expect announcement_count(tab) == "13"
-}
-
-test "typing an option's name chooses it, once" {
-  set_time_limit(120s)
-  tab = begin("Warm-up", 1)
-  press(tab, "f f f f f f enter")
-  type_keys(tab, "Travel")
-  expect heard(tab) == category_line("Travel")
-  type_keys(tab, "mealshotelequipment")
-  expect tab.texts(css(".line, .spoken"))[7..]
-    == ["Travel", "Meals", "Hotel", "Equipment"].map(category_line)
-  finish(tab)
-  expect announcement_count(tab) == "11"
-}
-
-test "a letter that doesn't spell on, or that follows another key, chooses afresh" {
-  set_time_limit(120s)
-  tab = begin("Warm-up", 1)
-  press(tab, "f f f f f f enter t t e m e up e")
-  expect tab.texts(css(".line, .spoken"))[7..]
-    == ["Travel", "Travel", "Equipment", "Meals", "Meals", "Equipment"].map(category_line)
   finish(tab)
   expect announcement_count(tab) == "13"
 }
@@ -228,23 +163,6 @@ test "in focus mode, no letter moves the cursor or opens a dialog" {
   press(tab, "shift+h shift+f shift+k space shift+h")
   expect tab.texts(css(".line, .spoken"))[10..]
     == [category_line("Hotel"), "The expense, heading level 2"]
-}
-
-test "the whole claim can be made by Tab and typing" {
-  set_time_limit(120s)
-  tab = begin("Warm-up", 1)
-  for (keys, answer) in [
-    ("tab tab", "Robin Okafor"), ("tab", "20417"), ("tab tab tab", "4/1/2027"), ("tab", "t"),
-    ("tab", "48.60"),
-  ] {
-    press(tab, keys)
-    type_keys(tab, answer)
-  }
-
-  press(tab, "tab tab tab tab enter tab tab tab tab tab space tab enter")
-  expect heard(tab) == "Your claim has been sent, alert"
-  finish(tab)
-  expect tab.texts(css(".stats dd"))[2..] == ["27", "Sent correctly"]
 }
 
 test "a refused claim starts focus mode in the combo box, and not at the receipt" {

@@ -1,9 +1,32 @@
-// Typing in the combo box, against a plain model of the rule.
+// Typing an option's name in the combo box, by example and against a plain model of the rule.
 import random
 import test_tabs { BrowserTab, css }
-import ../tester { begin, hold, press }
+import ../tester { announcement_count, begin, category_line, finish, heard, hold, press, type_keys }
 
 with test_tabs
+
+test "typing an option's name chooses it, once" {
+  set_time_limit(120s)
+  tab = begin("Warm-up", 1)
+  press(tab, "f f f f f f enter")
+  type_keys(tab, "Travel")
+  expect heard(tab) == category_line("Travel")
+  type_keys(tab, "mealshotelequipment")
+  expect tab.texts(css(".line, .spoken"))[7..]
+    == ["Travel", "Meals", "Hotel", "Equipment"].map(category_line)
+  finish(tab)
+  expect announcement_count(tab) == "11"
+}
+
+test "a letter that doesn't spell on, or that follows another key, chooses afresh" {
+  set_time_limit(120s)
+  tab = begin("Warm-up", 1)
+  press(tab, "f f f f f f enter t t e m e up e")
+  expect tab.texts(css(".line, .spoken"))[7..]
+    == ["Travel", "Travel", "Equipment", "Meals", "Meals", "Equipment"].map(category_line)
+  finish(tab)
+  expect announcement_count(tab) == "13"
+}
 
 const names: List<Text> = ["meals", "hotel", "travel", "equipment"]
 
