@@ -30,19 +30,6 @@ pub fn open_saved(journal: Str) -> BrowserTab {
 
 pub fn saved_journal(tab: BrowserTab) -> Text? { tab.stored(:tab, journal_key) }
 
-pub const next_field = `{"move":["field","forward"]}`
-
-// Opens a warm-up that was saved before there were modes. Its gestures are as they were written
-// then.
-pub fn resume_warm_up(gestures: List<Text>) -> BrowserTab {
-  commands = gestures.map(gesture => `{"perform":` + gesture + "}").join(",")
-  open_saved(
-    `{"assignment":{"level":"warm_up","number":1},"commands":[`
-      + commands
-      + `],"is_set_aside":false}`
-  )
-}
-
 // Presses each of the keys, which have spaces between them.
 pub fn press(tab: BrowserTab, keys: Str) {
   for key in keys.split(' ') { tab.press(key) }

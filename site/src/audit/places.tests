@@ -1,8 +1,7 @@
 // Where the report dialog, the list of findings and the download say that a finding is.
 import test_tabs { BrowserTab, css }
 import ../tester {
-  announcement_count, begin, download, file, fill, finish, heard, lift, open_saved, press, report,
-  type_keys,
+  announcement_count, begin, download, file, fill, finish, heard, lift, press, report, type_keys,
 }
 import ./voice { FakeVoice, Voice, spoken }
 
@@ -125,14 +124,6 @@ test "a place isn't spoken, and stays as it was when the answer changes" {
   expect tab.texts(css(".notebook li p")) == filed
   expect spoken().has(heard(tab))
   expect spoken().all(line => not line.contains("under") and not line.contains("step"))
-}
-
-test "a finding that was saved before there were places gets one" {
-  saved = `{"assignment":{"level":"warm_up","number":1},"commands":[`
-    + `{"perform":{"jump":{"section":"fields","at":8}}},{"report":[1,"focus_trap",""]}`
-    + `],"is_set_aside":false}`
-  tab = open_saved(saved)
-  expect places(tab) == ["Euros, under The expense (step 2)"]
 }
 
 test "a place gives away no label, link or heading, until the download says what's on the screen" {

@@ -69,3 +69,32 @@ test "a silent error's lesson cites Error Identification, and says that a messag
   expect tab.has_text(card, "3.3.1 Error Identification")
   expect tab.has_text(card, "The field turns red and a message is drawn")
 }
+
+test "each barrier is explained, pinned, and marked as found or missed" {
+  tab = begin("First audit", 6)
+  press(tab, "f f f tab")
+  report(tab, "Focus trap")
+  finish(tab)
+  expect tab.texts(css("article h3")) == [
+    "Missing label: Staff number",
+    "Focus trap: Payment switch",
+    "Silent error: Date of expense",
+  ]
+  expect tab.texts(css("article .badge")) == ["Missed", "Found", "Missed"]
+  expect tab.texts(css("article .quote")) == [
+    "edit, blank, required",
+    "Staff number, edit, blank, required",
+    "Date of expense, edit, blank, required",
+    "Date of expense, edit, blank, required, invalid entry: Write it like 31/01/2027",
+  ]
+  expect tab.texts(css(".pin")) == ["1", "2", "3"] and tab.texts(css(".pin.found")) == ["2"]
+  expect tab.attribute(css(".pin.found"), "transform") == "translate(19 321)"
+  expect tab.texts(css(".visit")) == [
+    "Show step 3, your first visit",
+    "Show step 4, your first visit",
+    "Your route never touched it.",
+  ]
+
+  tab.click("Show step 3, your first visit")
+  expect tab.texts(css(".replay .quote")) == ["edit, blank, required"]
+}

@@ -1,5 +1,7 @@
 import test_tabs { BrowserTab, css }
-import ../tester { begin, download, finish, press, report }
+import ../rules/exercise { Command }
+import ../session { journal_of }
+import ../tester { begin, download, finish, open_saved, press, report }
 
 with test_tabs
 
@@ -92,4 +94,53 @@ test "a barrier that's reported with the wrong defect is still shown as missed" 
   expect tab.texts(css("article .badge")) == ["Missed", "Found", "Missed"]
   expect tab.texts(css(".pin.found")) == ["2"]
   expect tab.texts(css(".marks .success")) == ["Credited"]
+}
+
+// This reports all 27 lines, with a lift out of the trap that ends at the 25th.
+fn long_debrief() -> BrowserTab {
+  down = Command.perform(:move(:line, :forward))
+  var commands = List.filled(24, down) + [Command.perform(:lift), down]
+  for step in 0..=26 { commands.push(:report(step, :vague_link, "")) }
+  commands.push(:finish)
+  open_saved(journal_of(:full_audit, 1, commands))
+}
+
+// Reads the table of findings from this page to its last.
+fn marked_rows(tab: BrowserTab) -> List<Text> {
+  var rows = tab.texts(css(".marks tbody tr"))
+  while tab.is_enabled("Next page") {
+    tab.click("Next page")
+    rows += tab.texts(css(".marks tbody tr"))
+  }
+
+  rows
+}
+
+test "every finding of a long list can be reached in the debrief" {
+  set_time_limit(120s)
+  tab = long_debrief()
+  expect tab.texts(css(".stats dd")) == ["1 of 6", "26", "27", "Not sent"]
+  rows = marked_rows(tab)
+  expect rows.size == 27 and rows[2] == "Read the expenses policy Vague link Credited"
+  expect rows[26] == "Send claim Vague link No barrier here"
+}
+
+test "the choice of rows per page stays once all the findings fit on one" {
+  set_time_limit(120s)
+  tab = long_debrief()
+  tab.type("Rows per page", "50")
+  expect tab.count(css(".marks tbody tr")) == 27
+  expect tab.is_visible("Rows per page")
+}
+
+test "after each choice of rows per page, the focus stays and every finding can be reached" {
+  set_time_limit(120s)
+  tab = long_debrief()
+  for size in [10, 25, 50, 100, 10] {
+    tab.focus("Rows per page")
+    tab.type("Rows per page", "{size}")
+    expect tab.count(css(".marks select:focus")) == 1
+    tab.click("Page 1")
+    expect tab.count(css(".marks tbody tr")) == min(size, 27) and marked_rows(tab).size == 27
+  }
 }

@@ -66,6 +66,26 @@ test "a tester who never moved has one stop, and nothing to replay" {
   expect tab.is_disabled("Replay")
 }
 
+test "jumping to the last step during a replay ends it" {
+  tab = begin("First audit", 6)
+  press(tab, "f f f")
+  finish(tab)
+  tab.click("Replay")
+  tab.click("Show step 4, your first visit")
+  wait(2s)
+  expect tab.texts(css(".position")) == ["4 of 4"] and tab.is_enabled("Replay")
+}
+
+test "pausing just after a jump to the last step stays there" {
+  tab = begin("First audit", 6)
+  press(tab, "f f f")
+  finish(tab)
+  tab.click("Replay")
+  tab.click("Show step 4, your first visit")
+  tab.click("Pause")
+  expect tab.texts(css(".position")) == ["4 of 4"]
+}
+
 test "Pause holds the step that's showing, however the replay came to it" {
   set_time_limit(120s)
   tab = begin("First audit", 6)

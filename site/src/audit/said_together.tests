@@ -1,7 +1,8 @@
-// What one key or button gives to the voice, the caption and the live region.
+// One key can give a field's error, the next element and a mode's name together. These check what
+// then reaches the voice, the caption and the live region.
 import test_tabs { BrowserTab, css }
 import ../tester { announcement_count, begin, choose, finish, heard, press, type_answer, type_keys }
-import ./voice { FakeVoice, Voice }
+import ./voice { FakeVoice, Voice, spoken }
 
 with test_tabs, Voice = FakeVoice {}
 
@@ -64,6 +65,22 @@ fn type_next_number(tab: BrowserTab, edit number: Int, has_error: Bool) -> Text 
   tab.type(css("#draft"), answer)
   line = "Staff number, edit, {answer}, required"
   if has_error { "{line}, invalid entry: Use exactly five digits" } else { line }
+}
+
+test "an error is given as its field is left, and then the next element" {
+  tab = begin("Warm-up", 1)
+  tab.click("Speak aloud")
+  press(tab, "f f")
+  type_answer(tab, "LF-20417")
+  press(tab, "tab")
+  lines: List<Text> = [
+    "Staff number, edit, LF-20417, required, invalid entry: Use exactly five digits",
+    "Pay with my salary, toggle button, pressed",
+  ]
+  expect spoken()[3..] == ["Focus mode"] + lines + ["Browse mode"]
+  expect tab.texts(css("[aria-live] .spoken")) == lines
+  finish(tab)
+  expect announcement_count(tab) == "5"
 }
 
 test "however an answer is handed in, its error is given once, and the current element last" {
