@@ -1,5 +1,5 @@
 import test_tabs { BrowserTab, css, open_tab }
-import ./tester { begin, download, finish, heard, lift, open_saved, press, report }
+import ./tester { begin, download, finish, heard, lift, open_saved, press, report, saved_journal }
 
 with test_tabs
 
@@ -40,6 +40,28 @@ test "a reload plays every kind of command again" {
   expect heard(tab) == "Category, combo box, Meals, required"
   expect before.last()
     == "Focus trap Pay with my salary, under Your details (step 8) Pay with my salary, toggle button, pressed stuck"
+}
+
+// Exercises that are already saved have these names, whatever the code calls them.
+test "each kind of command is saved under its own name" {
+  set_time_limit(120s)
+  tab = begin("First audit", 6)
+  press(
+    tab,
+    "k enter s tab R escape escape l right right down down down down down enter enter t enter",
+  )
+  report(tab, "Focus trap", note: "stuck")
+  tab.click("Withdraw finding 1, Focus trap")
+  lift(tab)
+  finish(tab)
+  tab.click("Try another form")
+  expect saved_journal(tab)
+    == `{"assignment":{"level":"first_audit","number":6},"commands":[`
+      + `{"perform":{"move":["link","forward"]}},{"perform":"activate"},{"perform":"listen"},`
+      + `{"perform":{"move":["tab_stop","forward"]}},{"perform":{"type_in":"R"}},`
+      + `{"perform":{"jump":{"section":"fields","at":5}}},{"perform":{"choose":"travel"}},`
+      + `{"report":[7,"focus_trap","stuck"]},{"withdraw":0},{"perform":"lift"},"finish"`
+      + `],"is_set_aside":true}`
 }
 
 test "the way out works when nothing can be saved" {

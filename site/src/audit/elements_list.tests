@@ -84,6 +84,22 @@ test "the arrows stop at the ends, each new row is spoken, and looking changes n
   expect heard(tab) == policy and saved is not none and saved_journal(tab) == saved
 }
 
+test "Home and End choose the first and last row, and Page Up and Page Down move by ten" {
+  tab = begin("Warm-up", 1)
+  for (keys, section, line) in [
+    ("l end", "Headings", "Check and send, heading level 2"),
+    ("home", "Headings", "New expense claim, heading level 1"),
+    ("right right pagedown", "Fields", "Attach receipt, button, no file chosen, required"),
+    ("pageup", "Fields", "Full name, edit, blank, required"),
+  ] {
+    press(tab, keys)
+    expect chosen(tab) == [section, line]
+  }
+
+  press(tab, "end enter")
+  expect heard(tab) == "Send claim, button" and tab.count(css(".line")) == 1
+}
+
 test "two rows that sound the same are each spoken" {
   tab = begin("Full audit", 16)
   tab.click("Speak aloud")

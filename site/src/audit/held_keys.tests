@@ -1,8 +1,32 @@
 // What a key does when it's held down until it repeats.
 import test_tabs { css }
-import ../tester { begin, fill, heard, hold, is_typing, press, type_keys }
+import ../tester {
+  announcement_count, begin, category_line, fill, finish, heard, hold, is_typing, mode, press,
+  type_keys,
+}
 
 with test_tabs
+
+test "a held key repeats a move or an arrow's choice, and a held S says its line once" {
+  set_time_limit(120s)
+  date = "Date of expense, edit, blank, required"
+  tab = begin("Warm-up", 1)
+  hold(tab, "down")
+  expect tab.count(css(".line")) == 4
+  expect heard(tab) == "Full name, edit, blank, required" and mode(tab) == "Browse mode"
+  hold(tab, "f")
+  expect tab.count(css(".line")) == 8 and heard(tab) == date
+  hold(tab, "s")
+  expect tab.texts(css(".line, .spoken"))[8..] == [date, date]
+
+  press(tab, "f enter")
+  hold(tab, "down", repeats: 4)
+  expect tab.texts(css(".line, .spoken"))[11..]
+    == ["Meals", "Hotel", "Travel", "Equipment", "Equipment"].map(category_line)
+  expect mode(tab) == "Focus mode"
+  finish(tab)
+  expect announcement_count(tab) == "16"
+}
 
 test "a held Space ticks a box once" {
   tab = begin("Warm-up", 1)

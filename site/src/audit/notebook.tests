@@ -1,7 +1,17 @@
 import test_tabs { css }
-import ../tester { begin, choose, file, finish, heard, press, report }
+import ../tester { begin, choose, file, finish, heard, press, report, type_keys }
 
 with test_tabs
+
+test "a full audit has each defect to listen for, once, and a warm-up has no such list" {
+  audit = begin("Full audit", 42)
+  expect audit.is_visible("Listen for")
+  expect audit.texts(css(".notebook dt"))
+    == ["Missing label", "Silent error", "Focus trap", "Vague link", "Fake heading"]
+
+  warm_up = begin("Warm-up", 1)
+  expect not warm_up.is_visible("Listen for") and warm_up.count(css(".notebook dt")) == 0
+}
 
 test "a finding is filed by keyboard, and shows only what was heard" {
   tab = begin("First audit", 6)
@@ -114,4 +124,20 @@ test "a stray click beside the report doesn't throw its note away" {
   expect tab.texts(css(".notebook li")) == [
     "Missing label Unnamed edit, under Your details (step 3) edit, blank, required only says edit",
   ]
+}
+
+test "an answer keeps its first 40 letters, and a finding's note its first 200" {
+  set_time_limit(120s)
+  letters = "abcdefghijklmnopqrstuvwxyz".repeat(8)
+  tab = begin("Warm-up", 1)
+  press(tab, "f enter")
+  type_keys(tab, letters.first_bytes(45))
+  press(tab, "enter")
+  expect heard(tab) == "Full name, edit, {letters.first_bytes(40)}, required"
+
+  press(tab, "r space tab")
+  type_keys(tab, letters.first_bytes(205))
+  press(tab, "enter")
+  expect tab.texts(css(".notebook li strong")) == ["Missing label"]
+  expect tab.texts(css(".notebook li p")).last() == letters.first_bytes(200)
 }

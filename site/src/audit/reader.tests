@@ -3,6 +3,21 @@ import ../tester { begin, fill, heard, press, step_out, windows }
 
 with test_tabs
 
+test "the prompt says what can be done at the current element" {
+  tab = begin("Warm-up", 1)
+  expect tab.texts(css(".prompt")) == ["Press ↓ to read on."]
+  for (keys, prompt) in [
+    ("k", "Links don't leave the form in this exercise."),
+    ("f f f", "Press Enter to use it."),
+    ("f f f", "Press Enter to choose an option."),
+    ("enter", "Press ↓, ↑ or a letter to choose."),
+    ("enter h h h up up", "Press Space to tick or clear it."),
+  ] {
+    press(tab, keys)
+    expect tab.texts(css(".prompt")) == [prompt]
+  }
+}
+
 test "on a phone, the keypad doesn't cover an error or the box to mend it in" {
   set_time_limit(120s)
   tab = begin("Warm-up", 1)

@@ -1,7 +1,9 @@
 // One key can give a field's error, the next element and a mode's name together. These check what
 // then reaches the voice, the caption and the live region.
 import test_tabs { BrowserTab, css }
-import ../tester { announcement_count, begin, choose, finish, heard, press, type_answer, type_keys }
+import ../tester {
+  announcement_count, begin, choose, finish, heard, press, report, type_answer, type_keys,
+}
 import ./voice { FakeVoice, Voice, spoken }
 
 with test_tabs, Voice = FakeVoice {}
@@ -200,6 +202,26 @@ test "both lines stay while the next answer is typed, and go when that's handed 
   expect_given(tab, [staff_error, "Full name, edit, blank, required"], modes: [browse, focus])
   press(tab, "enter")
   expect_given(tab, ["Full name, edit, ro, required"], modes: [browse])
+}
+
+test "both lines stay through each dialog and a report, and go at the next announcement" {
+  set_time_limit(120s)
+  both = "Staff number, edit, x, required, invalid entry: Use exactly five digits\n{pay_button}"
+  tab = begin("Warm-up", 1)
+  press(tab, "tab tab tab x tab")
+  expect heard(tab) == both
+  for key in ["r", "l", "escape"] {
+    press(tab, key)
+    expect tab.count(css("dialog")) == 1
+    press(tab, "escape")
+    expect tab.count(css("dialog")) == 0 and heard(tab) == both
+  }
+
+  report(tab, "Focus trap")
+  expect tab.texts(css(".notebook .place")) == ["Pay with my salary, under Your details (step 6)"]
+  expect heard(tab) == both
+  press(tab, "s")
+  expect heard(tab) == pay_button
 }
 
 test "an error that was left isn't carried into the next exercise" {

@@ -28,6 +28,28 @@ test "a letter that doesn't spell on, or that follows another key, chooses afres
   expect announcement_count(tab) == "13"
 }
 
+test "leaving the combo box, Backspace and a reload each break off the spelling" {
+  set_time_limit(120s)
+  tab = begin("Warm-up", 1)
+  for (keys, letters, option) in [
+    ("f f f f f f enter", "tr", "Travel"),
+    ("tab shift+tab", "ave", "Equipment"),
+    ("h", "o", "Hotel"),
+    ("backspace", "tr", "Travel"),
+  ] {
+    press(tab, keys)
+    type_keys(tab, letters)
+    expect heard(tab) == category_line(option)
+  }
+
+  tab.reload()
+  press(tab, "enter")
+  type_keys(tab, "ave")
+  expect heard(tab) == category_line("Equipment")
+  finish(tab)
+  expect announcement_count(tab) == "14"
+}
+
 const names: List<Text> = ["meals", "hotel", "travel", "equipment"]
 
 // `name` is the option that a letter last chose, and `spelled` is how much of it has been typed.

@@ -98,3 +98,29 @@ test "each barrier is explained, pinned, and marked as found or missed" {
   tab.click("Show step 3, your first visit")
   expect tab.texts(css(".replay .quote")) == ["edit, blank, required"]
 }
+
+test "a fake heading and a vague link each have a card, and the download has the form's number" {
+  set_time_limit(120s)
+  tab = begin("Full audit", 42)
+  press(tab, "k k")
+  report(tab, "Vague link")
+  press(tab, "shift+h shift+h down down down down down down")
+  report(tab, "Fake heading")
+  finish(tab)
+  expect tab.texts(css("article.found :is(h3, .badge, .quote, small, .visit)")) == [
+    "Fake heading: The expense",
+    "Found",
+    "The expense, text",
+    "The expense, heading level 2",
+    "WCAG 1.3.1 Info and Relationships",
+    "Show step 11, your first visit",
+    "Vague link: Get help with a lost receipt",
+    "Found",
+    "Click here, link",
+    "Get help with a lost receipt, link",
+    "WCAG 2.4.4 Link Purpose",
+    "Show step 3, your first visit",
+  ]
+  tab.click("Download the report")
+  expect tab.downloads().map(saved => saved.name) == ["findings-42.txt"]
+}

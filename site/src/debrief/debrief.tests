@@ -1,5 +1,5 @@
 import test_tabs { css }
-import ../tester { begin, fill, fill_claim, finish, press }
+import ../tester { begin, fill, fill_claim, finish, heard, press, type_keys }
 
 with test_tabs
 
@@ -14,6 +14,25 @@ test "the debrief says what became of the claim" {
   press(tab, "enter")
   finish(tab)
   expect tab.texts(css(".outcome")) == [outcome]
+}
+
+test "a claim that's well formed is sent, and the debrief names each of its wrong details" {
+  set_time_limit(120s)
+  tab = begin("Warm-up", 1)
+  for (keys, answer) in [
+    ("tab tab", "Sam"), ("tab", "20418"), ("tab tab tab", "1/4/2027"), ("tab", "Hotel"),
+    ("tab", "48"),
+  ] {
+    press(tab, keys)
+    type_keys(tab, answer)
+  }
+
+  // These press Euros, attach the receipt, tick the box and send the claim.
+  press(tab, "tab tab enter h f enter h h up up space down enter")
+  expect heard(tab) == "Your claim has been sent, alert"
+  finish(tab)
+  expect tab.texts(css(".outcome"))
+    == ["Sent with the wrong name, staff number, date, category, amount, currency"]
 }
 
 test "a claim that's changed counts as it was last sent" {
