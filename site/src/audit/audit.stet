@@ -23,7 +23,7 @@ pub view Audit(assignment: Assignment, earshot: Earshot) {
     none
   }
 
-  // Closing the tab loses the exercise, and a reload loses whatever hasn't been saved.
+  // A reload loses whatever hasn't been saved, and the browser may not bring a closed tab back.
   task ask_before_leaving { await router.ask_before_leaving("Leave this exercise?") }
 
   <main class="audit">

@@ -1,4 +1,5 @@
-// The pretend screen reader. It's given the announcements and the current role, and no more.
+// The pretend screen reader. It shows the announcements, the mode, and either the typing box or a
+// prompt that suits the current role.
 import browser
 import icons { Icon }
 import ../rules/speech { Announcement, Role }

@@ -78,7 +78,8 @@ pub fn Exercise.now(self) -> read Step {
   @steps[@steps.size - 1]
 }
 
-// This is all that the page may know about the cursor's part while the form is hidden.
+// Returns the name, role and state of the cursor's part. While the form is hidden, the page may
+// know only these and the part's place.
 pub fn Exercise.node(self) -> Node {
   claim announce(result) == @now().heard
 
@@ -124,15 +125,8 @@ pub fn Exercise.apply(edit self, command: Command) {
     not @is_over and trap_around(@planted, @now().part) is none
   }
 
-  // A report is on file for the part that was heard at its step, and for the defect that was
-  // chosen.
-  claim if command is :report(step, defect, _) and 0 <= step < @steps.size and not old @is_over {
-    any finding in @findings {
-      finding.part == @steps[step].part and finding.defect == defect
-    }
-  }
-
-  // It adds only its own finding, and none if that's on file already or there's no such step.
+  // A report adds one finding, for the part that was heard at its step and the defect that was
+  // chosen. It adds none if that's on file already or there's no such step.
   claim if command is :report(at, defect, note) and not old @is_over {
     if @steps.get(at) is some(step) and not old @has_reported(at, defect) {
       own = Finding {

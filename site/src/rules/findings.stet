@@ -2,8 +2,8 @@
 import ./barriers { Barrier, Defect, are_apart }
 import ./parts { Part }
 
-// `heard` is what was said at the step that was reported. It's how the tester knows the part, and
-// is all that the page shows of it until the debrief.
+// `heard` is what was said at the step that was reported. Until the debrief, the page shows the
+// part only by that line and its place.
 pub data Finding { part: Part, defect: Defect, step: Int = 0, heard: Text = "", note: Text = "" }
 
 pub type Verdict = credited | repeated | wrong_defect | no_barrier
