@@ -18,7 +18,7 @@ pub view Audit(assignment: Assignment, earshot: Earshot) {
   live latest = earshot.transcript.size - 1
   live first_given = controls.first_given(@latest)
   live chosen_row = if controls.dialog is some(:list(row)) {
-    some((row, earshot.listing.lines(row.section)[row.at].text()))
+    some((row, earshot.listing.lines(row.sublist)[row.at].text()))
   } else {
     none
   }

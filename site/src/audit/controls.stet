@@ -233,7 +233,7 @@ pub fn file_finding(step: Int, defect: Defect, note: Str) {
   close_dialog()
 }
 
-pub fn open_list() { open_dialog(:list(Row { section: :headings })) }
+pub fn open_list() { open_dialog(:list(Row { sublist: :headings })) }
 
 pub fn look_at(row: Row) {
   claim session.apply never called

@@ -1,4 +1,4 @@
-/* Its height is fixed, so that the tabs stay still as the part changes. Only the rows scroll. */
+/* Its height is fixed, so that the tabs stay still as the sublist changes. Only the rows scroll. */
 .elements {
   display: grid;
   grid-template: auto auto minmax(0, 1fr) auto / minmax(0, 1fr);

@@ -1,7 +1,7 @@
 // The form's headings, links and fields, as lines to look through and go to.
 import widgets/dialog { Dialog }
 import widgets/list_keys
-import ../rules/elements { Listing, Row, Section }
+import ../rules/elements { Listing, Row, Sublist }
 import ../session
 import ./controls
 
@@ -9,12 +9,12 @@ pub view ElementsList(listing: Listing, chosen: Row) {
   // Looking through the list changes nothing.
   claim never uses session.apply except [controls.go_to]
 
-  live lines = listing.lines(chosen.section)
+  live lines = listing.lines(chosen.sublist)
 
   task keep_in_view {
     restart on chosen
 
-    Window.scroll_into_view("row-{chosen.section.name}-{chosen.at}")
+    Window.scroll_into_view("row-{chosen.sublist.name}-{chosen.at}")
   }
 
   fn press(event: KeyEvent) {
@@ -44,16 +44,16 @@ pub view ElementsList(listing: Listing, chosen: Row) {
       </header>
       // The arrows work from anywhere in the dialog, so these stay out of the Tab order.
       <div role="tablist" aria-label="Parts of the list">
-        for section in Section.all {
+        for sublist in Sublist.all {
           <button
             type="button"
             role="tab"
             tabindex="-1"
-            aria-selected={section == chosen.section}
+            aria-selected={sublist == chosen.sublist}
             aria-controls="rows"
-            on.click={controls.look_at(Row { section })}
+            on.click={controls.look_at(Row { sublist })}
           >
-            {section.title}
+            {sublist.title}
           </button>
         }
       </div>
@@ -62,15 +62,15 @@ pub view ElementsList(listing: Listing, chosen: Row) {
         role="listbox"
         tabindex="0"
         autofocus
-        aria-label={chosen.section.title}
-        aria-activedescendant="row-{chosen.section.name}-{chosen.at}"
+        aria-label={chosen.sublist.title}
+        aria-activedescendant="row-{chosen.sublist.name}-{chosen.at}"
       >
-        for at, line in @lines key (chosen.section, at) {
+        for at, line in @lines key (chosen.sublist, at) {
           <div
-            id="row-{chosen.section.name}-{at}"
+            id="row-{chosen.sublist.name}-{at}"
             role="option"
             aria-selected={at == chosen.at}
-            on.click={controls.go_to(Row { section: chosen.section, at })}
+            on.click={controls.go_to(Row { sublist: chosen.sublist, at })}
           >
             {line.text()}
           </div>
@@ -91,8 +91,8 @@ fn row_after(key: Str, row: Row, row_count: Size) -> Row? {
   }
 
   move = try list_keys.move_for(key, :row)
-  section = Section.all[
-    try list_keys.item_after(move, Int(row.section), Section.all.size, :stop, _ => true)
+  sublist = Sublist.all[
+    try list_keys.item_after(move, Int(row.sublist), Sublist.all.size, :stop, _ => true)
   ]
-  if section == row.section { row } else { Row { section } }
+  if sublist == row.sublist { row } else { Row { sublist } }
 }

@@ -9,7 +9,7 @@ with test_tabs, Voice = FakeVoice {}
 
 fn rows(tab: BrowserTab) -> List<Text> { tab.texts(role(:option)) }
 
-// Returns the chosen part, and then the chosen row.
+// Returns the chosen sublist, and then the chosen row.
 fn chosen(tab: BrowserTab) -> List<Text> { tab.texts(css("dialog [aria-selected=true]")) }
 
 test "the list has the reader's lines, and a vague link can be reported from where it leads" {
@@ -63,7 +63,7 @@ test "the arrows stop at the ends, each new row is spoken, and looking changes n
   press(tab, "k")
   tab.click("Speak aloud")
   saved = saved_journal(tab)
-  for (keys, section, line) in [
+  for (keys, sublist, line) in [
     ("l", "Headings", title),
     ("up", "Headings", title),
     ("down left", "Headings", details),
@@ -75,7 +75,7 @@ test "the arrows stop at the ends, each new row is spoken, and looking changes n
     ("escape l", "Headings", title),
   ] {
     press(tab, keys)
-    expect chosen(tab) == [section, line]
+    expect chosen(tab) == [sublist, line]
   }
 
   press(tab, "escape")
@@ -86,14 +86,14 @@ test "the arrows stop at the ends, each new row is spoken, and looking changes n
 
 test "Home and End choose the first and last row, and Page Up and Page Down move by ten" {
   tab = begin("Warm-up", 1)
-  for (keys, section, line) in [
+  for (keys, sublist, line) in [
     ("l end", "Headings", "Check and send, heading level 2"),
     ("home", "Headings", "New expense claim, heading level 1"),
     ("right right pagedown", "Fields", "Attach receipt, button, no file chosen, required"),
     ("pageup", "Fields", "Full name, edit, blank, required"),
   ] {
     press(tab, keys)
-    expect chosen(tab) == [section, line]
+    expect chosen(tab) == [sublist, line]
   }
 
   press(tab, "end enter")

@@ -6,7 +6,7 @@ import ../wording
 import ./layout { area_of }
 import ./lessons
 
-// `on.show` is sent the number of the step at which the tester first came to a barrier.
+// `on.show` is sent the step at which the tester first came to a barrier.
 pub view BarrierList(exercise: Exercise, on.show: Int) {
   <section class="barriers" aria-labelledby="barriers-title">
     <h2 id="barriers-title">"What was planted"</h2>
@@ -20,7 +20,7 @@ pub view BarrierList(exercise: Exercise, on.show: Int) {
       <article class.found={is_found}>
         <header>
           <span class="numeral">"{at + 1}"</span>
-          <h3>"{wording.defect_title(barrier.defect)}: {lessons.place_of(barrier)}"</h3>
+          <h3>"{wording.defect_title(barrier.defect)}: {lessons.label_of(barrier)}"</h3>
           <span class="badge" class.success={is_found} class.danger={not is_found}>
             if is_found { "Found" } else { "Missed" }
           </span>
@@ -28,7 +28,7 @@ pub view BarrierList(exercise: Exercise, on.show: Int) {
         <Lesson barrier={barrier}/>
         if lessons.trigger_note(barrier, exercise) is some(note) { <p class="trigger">{note}</p> }
         if exercise.steps.find_where(step => covers(barrier, step.part)) is some(step) {
-          <button class="link visit" on.click={on.show(step + 1)}>
+          <button class="link visit" on.click={on.show(step)}>
             "Show step {step + 1}, your first visit"
           </button>
         } else {

@@ -14,8 +14,8 @@ pub view Debrief(run: Run) {
   var steps_shown: Int = run.exercise.steps.size
   live score = findings.score(run.exercise.planted, run.exercise.findings)
 
-  fn show_step(number: Int) {
-    @steps_shown = number
+  fn show_step(step: Int) {
+    @steps_shown = step + 1
     Window.scroll_into_view("cursor")
   }
 

@@ -5,7 +5,8 @@ import ../rules/exposure { expose }
 import ../rules/form { Form }
 import ../rules/speech { announce }
 
-pub fn place_of(barrier: Barrier) -> Text { barrier.part.widget?.title else barrier.part.label }
+// A trap is called by its whole row of buttons.
+pub fn label_of(barrier: Barrier) -> Text { barrier.part.widget?.title else barrier.part.label }
 
 // Returns what the reader says with the barrier there, and with it mended. A trap sounds the same
 // either way, so it has none.

@@ -37,7 +37,7 @@ fn barrier_lines(exercise: Exercise) -> List<Text> {
   var lines = List<Text>()
   for barrier in exercise.planted {
     outcome = if is_reported(barrier, exercise.findings) { "Found" } else { "Missed" }
-    lines.push("- {wording.defect_title(barrier.defect)}: {lessons.place_of(barrier)} ({outcome})")
+    lines.push("- {wording.defect_title(barrier.defect)}: {lessons.label_of(barrier)} ({outcome})")
     if lessons.trigger_note(barrier, exercise) is some(note) { lines.push("  {note}") }
   }
 

@@ -2,23 +2,23 @@ import ./barriers { FormNumber, Level, plant }
 import ./exercise { Exercise, Gesture }
 import ./navigation { destination }
 
-fn texts(listing: Listing, section: Section) -> List<Text> {
-  listing.lines(section).map(line => line.text())
+fn texts(listing: Listing, sublist: Sublist) -> List<Text> {
+  listing.lines(sublist).map(line => line.text())
 }
 
-// Goes once round the form by the section's key, from its last stop, and returns what's heard.
-fn walk(form: Form, planted: [Barrier], section: Section) -> List<Text> {
+// Goes once round the form by the sublist's key, from its last stop, and returns what's heard.
+fn walk(form: Form, planted: [Barrier], sublist: Sublist) -> List<Text> {
   open_form = planted.filter(barrier => barrier.defect != :focus_trap)
-  last = destination(form, open_form, :title, section.stride, :backward)
+  last = destination(form, open_form, :title, sublist.stride, :backward)
   var lines = List<Text>(), part = last
   loop {
-    part = destination(form, open_form, part, section.stride, :forward)
+    part = destination(form, open_form, part, sublist.stride, :forward)
     lines.push(announce(expose(form, planted, part)).text())
     if part == last { return lines }
   }
 }
 
-test "each part of the list has what its key would give, wherever the cursor is" (
+test "each sublist has what its key would give, wherever the cursor is" (
   level: Level,
   number: FormNumber,
   gestures: List<Gesture>,
@@ -26,9 +26,9 @@ test "each part of the list has what its key would give, wherever the cursor is"
   var exercise = Exercise(plant(level, number))
   for gesture in gestures { exercise.apply(:perform(gesture)) }
   form = exercise.now().form
-  for section in Section.all {
-    expect texts(listing_of(form, exercise.planted), section)
-      == walk(form, exercise.planted, section)
+  for sublist in Sublist.all {
+    expect texts(listing_of(form, exercise.planted), sublist)
+      == walk(form, exercise.planted, sublist)
   }
 }
 
@@ -56,5 +56,5 @@ test "a jump goes past a trap, into it and about in it, but not out" {
     (Part.date, 16, Part.date),
     (Part.date, -1, Part.date),
   )
-  expect jump_destination(Form(), planted, from, Row { section: :fields, at }) == to
+  expect jump_destination(Form(), planted, from, Row { sublist: :fields, at }) == to
 }

@@ -21,7 +21,8 @@ pub type Gesture =
 
 Gesture is Json
 
-// A report names a step and not a part, since a step is all that the tester can point at.
+// A report names a step and not a part, since a step is all that the tester can point at. Steps
+// count from 0 in the code, and from 1 only in the words that the tester reads.
 pub type Command =
   | perform(Gesture)
   | report(step: Int, defect: Defect, note: Text)
