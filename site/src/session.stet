@@ -30,6 +30,11 @@ pub type Stage = briefing(has_debrief: Bool) | audit(Assignment, Earshot) | debr
 var run: Run? = resume()
 pub live stage = stage_of(@run)
 
+// Returns none unless an exercise is under way.
+pub fn earshot() -> Earshot? {
+  if @stage is :audit(_, heard) { heard } else { none }
+}
+
 fn stage_of(current: Run?) -> Stage {
   // No view is given an exercise that's still under way.
   claim if result is :debrief(shown) { shown.exercise.is_over and current == shown }

@@ -15,7 +15,7 @@ import ./voice { VoiceSwitch }
 import ./way_out { WayOut }
 
 pub view Audit(assignment: Assignment, earshot: Earshot) {
-  live latest = earshot.transcript.size - 1
+  live latest = earshot.latest_step()
   live first_given = controls.first_given(@latest)
   live chosen_row = if controls.dialog is some(:list(row)) {
     some((row, earshot.listing.lines(row.sublist)[row.at].text()))
@@ -46,7 +46,12 @@ pub view Audit(assignment: Assignment, earshot: Earshot) {
     </header>
     <TaskCard is_sent={earshot.is_sent}/>
     <div class="console">
-      <Reader transcript={earshot.transcript} first_given={@first_given} role={earshot.node.role}/>
+      <Reader
+        transcript={earshot.transcript}
+        first_given={@first_given}
+        latest={@latest}
+        role={earshot.node.role}
+      />
       <Keypad/>
     </div>
     <Notebook findings={earshot.findings} suspects={assignment.level.defects()}/>

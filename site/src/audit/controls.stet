@@ -2,7 +2,6 @@
 import browser
 import widgets/shortcuts { Keys }
 import ../rules/barriers { Defect }
-import ../rules/earshot { Earshot }
 import ../rules/elements { Row }
 import ../rules/exercise { Gesture }
 import ../rules/modes { Mode }
@@ -48,8 +47,6 @@ var spelled = ""
 // This is the place on the keyboard of the latest key, if it went down in the typing box.
 var key_typed: Text? = none
 
-live is_under_way = session.stage is :audit(_, _)
-
 // Forgets what was open or half typed, as a reload does.
 pub fn reset() {
   @mode = :browse
@@ -69,7 +66,7 @@ pub fn forget_keys() {
 pub fn press(event: KeyEvent, is_in_reader: Bool = false) {
   // The page's handler would take a letter that the reader passed over for a shortcut.
   if is_in_reader { event.stop_propagation() }
-  if not @is_under_way or event.key is "Shift" | "CapsLock" { return }
+  if session.earshot() is none or event.key is "Shift" | "CapsLock" { return }
   spelled_before = copy @spelled
   if not event.repeat {
     forget_keys()
@@ -159,32 +156,24 @@ pub fn perform(asked: Gesture) {
       or (asked is :move(:line, _) and command is :perform(:choose(_)))
   }
 
-  :audit(_, Earshot { node, .. }) = session.stage else return
+  node = session.earshot()?.node else return
   forget_keys()
   is_leaving_answer = hand_in() and asked is :move(_, _)
   if @mode.gesture_for(asked, node) is some(gesture) {
-    @error_left = if is_leaving_answer { error_step() } else { none }
+    @error_left = if is_leaving_answer { session.earshot()?.error_step() } else { none }
     @mode_changed_at = none
     session.apply(:perform(gesture))
   }
 
-  :audit(_, Earshot { node: reached, .. }) = session.stage else return
+  reached = session.earshot()?.node else return
   set_mode(@mode.after(asked, reached))
   if asked != :listen { @box_number += 1 }
   Window.focus(if @mode is :typing(_) { "draft" } else { "reader" })
 }
 
 fn set_mode(next: Mode) {
-  if next.title() != @mode.title() and session.stage is :audit(_, earshot) {
-    @mode_changed_at = earshot.transcript.size - 1
-  }
-
+  if next.title() != @mode.title() { @mode_changed_at = session.earshot()?.latest_step() }
   @mode = next
-}
-
-fn error_step() -> Int? {
-  :audit(_, earshot) = session.stage else return none
-  earshot.error_step()
 }
 
 // The lines from this step to the latest are given together, until the next announcement.
@@ -200,7 +189,7 @@ fn hand_in() -> Bool {
   claim before session.apply(command) { command is :perform(:type_in(_)) }
   claim before session.apply(_) { Mode.changed_answer returned some(_) }
 
-  :audit(_, Earshot { node, .. }) = session.stage else return false
+  node = session.earshot()?.node else return false
   answer = @mode.changed_answer(node) else return false
   session.apply(:perform(:type_in(answer)))
   true
@@ -223,7 +212,7 @@ pub fn close_dialog(focus: Str = "reader") {
 
 pub fn report_here() {
   leave_focus_mode()
-  if session.stage is :audit(_, earshot) { open_dialog(:report(earshot.transcript.size - 1)) }
+  open_dialog(:report(session.earshot()?.latest_step() else return))
 }
 
 pub fn file_finding(step: Int, defect: Defect, note: Str) {

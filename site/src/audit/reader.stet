@@ -9,12 +9,10 @@ import ./controls
 // Older lines aren't drawn, so that a held key can't slow the page down.
 const lines_shown = 100
 
-// The caption has the lines from step `first_given` to the latest.
-pub view Reader(transcript: List<Announcement>, first_given: Int, role: Role) {
-  live latest = transcript.size - 1
-
+// The caption has the lines from step `first_given` to step `latest`.
+pub view Reader(transcript: List<Announcement>, first_given: Int, latest: Int, role: Role) {
   task keep_in_view {
-    restart on @latest, controls.mode, controls.dialog
+    restart on latest, controls.mode, controls.dialog
 
     show_announcement()
   }
@@ -38,7 +36,7 @@ pub view Reader(transcript: List<Announcement>, first_given: Int, role: Role) {
         "The form is back here in the dark. Arrows read every line, and the other keys skip ahead."
       </p>
       <ol aria-label="Earlier announcements">
-        for step in max(0, @latest - lines_shown)..@latest {
+        for step in max(0, latest - lines_shown)..latest {
           <li value={step + 1}>
             // A hundred of these would clog the Tab order, and R does their job for a keyboard.
             <button
@@ -73,8 +71,8 @@ pub view Reader(transcript: List<Announcement>, first_given: Int, role: Role) {
       </p>
       <div id="announcement" aria-live="polite">
         <div id="announcement-start"></div>
-        for step in first_given..=@latest { <Caption heard={transcript[step]}/> }
-        if controls.mode_changed_at == @latest {
+        for step in first_given..=latest { <Caption heard={transcript[step]}/> }
+        if controls.mode_changed_at == latest {
           <p class="sr-only new-mode">{controls.mode.title()}</p>
         }
       </div>

@@ -65,9 +65,11 @@ pub fn place_at(exercise: Exercise, step: Int) -> Place? {
   place_as_heard(exercise.planted, try exercise.steps.get(step)?.part, step)
 }
 
+pub fn Earshot.latest_step(self) -> Int { @transcript.size - 1 }
+
 // Returns the latest step, if its line has an error.
 pub fn Earshot.error_step(self) -> Int? {
-  if @node.state.error is none { none } else { @transcript.size - 1 }
+  if @node.state.error is none { none } else { @latest_step() }
 }
 
 // An error is noticed as its field is left exactly when it's showing and isn't a silent one.
