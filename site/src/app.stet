@@ -1,6 +1,7 @@
 import browser
 import ./audit/audit { Audit }
 import ./audit/controls
+import ./audit/dialogs
 import ./audit/notebook
 import ./audit/voice { BrowserVoice, Voice }
 import ./audit/way_out
@@ -17,7 +18,7 @@ with Voice = BrowserVoice {}
 claim never uses barriers.plant except [session.play]
 
 // Only the way out can end an exercise, and nothing throws one away before its debrief.
-claim never uses controls.finish except [way_out.WayOut]
+claim never uses dialogs.finish except [way_out.WayOut]
 claim never uses session.start except [Briefing]
 claim never uses session.go_to_briefing except [Debrief]
 
@@ -34,8 +35,8 @@ claim never uses Exercise.apply except [session.apply, session.play]
 claim never uses session.apply except [
   controls.perform,
   controls.hand_in,
-  controls.file_finding,
-  controls.finish,
+  dialogs.file_finding,
+  dialogs.finish,
   notebook.Notebook,
 ]
 
@@ -48,6 +49,7 @@ view Page() {
   task catch_up {
     window.on_pageshow(_ => if session.catch_up() {
       controls.reset()
+      dialogs.reset()
       @catch_ups += 1
     })
   }

@@ -5,19 +5,21 @@ import ../rules/earshot { Earshot }
 import ../session { Assignment }
 import ../wording
 import ./controls
+import ./dialogs
 import ./elements_list { ElementsList }
 import ./keypad { Key, Keypad }
 import ./notebook { Notebook }
 import ./reader { Reader }
 import ./report_dialog { ReportDialog }
+import ./said_together
 import ./task { TaskCard }
 import ./voice { VoiceSwitch }
 import ./way_out { WayOut }
 
 pub view Audit(assignment: Assignment, earshot: Earshot) {
   live latest = earshot.latest_step()
-  live first_given = controls.first_given(@latest)
-  live chosen_row = if controls.dialog is some(:list(row)) {
+  live first_said = said_together.first_step(@latest)
+  live chosen_row = if dialogs.showing is some(:list(row)) {
     some((row, earshot.listing.lines(row.sublist)[row.at].text()))
   } else {
     none
@@ -32,7 +34,7 @@ pub view Audit(assignment: Assignment, earshot: Earshot) {
       <p class="muted">{wording.assignment_title(assignment)}</p>
       <VoiceSwitch
         step={@latest}
-        lines={earshot.transcript[@first_given..].map(line => line.text())}
+        lines={earshot.transcript[@first_said..].map(line => line.text())}
         row={@chosen_row}
         mode={controls.mode.title()}
       />
@@ -41,25 +43,25 @@ pub view Audit(assignment: Assignment, earshot: Earshot) {
         class="primary"
         label="Way out"
         keys="escape"
-        on.click={controls.open_dialog(:way_out)}
+        on.click={dialogs.open(:way_out)}
       />
     </header>
     <TaskCard is_sent={earshot.is_sent}/>
     <div class="console">
       <Reader
         transcript={earshot.transcript}
-        first_given={@first_given}
+        first_said={@first_said}
         latest={@latest}
         role={earshot.node.role}
       />
       <Keypad/>
     </div>
     <Notebook findings={earshot.findings} suspects={assignment.level.defects()}/>
-    if controls.dialog is some(:way_out) { <WayOut/> }
-    if controls.dialog is some(:list(row)) {
+    if dialogs.showing is some(:way_out) { <WayOut/> }
+    if dialogs.showing is some(:list(row)) {
       <ElementsList listing={earshot.listing} chosen={row}/>
     }
-    if controls.dialog is some(:report(step)) and session.place_of_line(step) is some(place) {
+    if dialogs.showing is some(:report(step)) and session.place_of_line(step) is some(place) {
       <ReportDialog
         step={step}
         place={place.text()}

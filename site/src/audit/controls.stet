@@ -1,15 +1,14 @@
 // Turns the tester's keys and clicks into commands.
 import browser
 import widgets/shortcuts { Keys }
-import ../rules/barriers { Defect }
-import ../rules/elements { Row }
 import ../rules/exercise { Gesture }
 import ../rules/modes { Mode }
 import ../rules/navigation { Direction, Stride }
 import ../session
+import ./dialogs
+import ./said_together
 
 type Intent = perform(Gesture) | report | list | leave
-pub type OpenDialog = way_out | report(step: Int) | list(chosen: Row)
 
 pub table keys_for(stride: Stride, direction: Direction) -> Keys {
   :line     | :forward  => "down"
@@ -29,17 +28,9 @@ const reader_only_keys: List<Text> = ["tab", "shift+tab", "enter", "space"]
 const keys_in_focus_mode: List<Text> = ["tab", "shift+tab", "enter", "up", "down", "escape"]
 
 pub var mode = Mode.browse
-pub var dialog: OpenDialog? = none
 
 // This tells one typing box from the next, when Tab goes straight from field to field.
 pub var box_number = 0
-
-// This is the step of an answer that had an error, if the latest gesture moved on as it was handed
-// in. It isn't saved, since a reload gives only the current element.
-var error_left: Int? = none
-
-// This is the latest step when the mode last changed, unless there has been a gesture since.
-pub var mode_changed_at: Int? = none
 
 // This is what has been typed of an option's name, if nothing else has been done since.
 var spelled = ""
@@ -47,12 +38,10 @@ var spelled = ""
 // This is the place on the keyboard of the latest key, if it went down in the typing box.
 var key_typed: Text? = none
 
-// Forgets what was open or half typed, as a reload does.
+// Goes back to browse mode with nothing half typed, as a reload does.
 pub fn reset() {
   @mode = :browse
-  @dialog = none
-  @error_left = none
-  @mode_changed_at = none
+  said_together.start_afresh()
   forget_keys()
 }
 
@@ -91,9 +80,9 @@ pub fn press(event: KeyEvent, is_in_reader: Bool = false) {
   if event.repeat and intent is not :perform(:move(_, _)) { return }
   match intent {
     :perform(gesture) => perform(gesture)
-    :report => report_here()
-    :list => open_list()
-    :leave => open_dialog(:way_out)
+    :report => dialogs.report_here()
+    :list => dialogs.open_list()
+    :leave => dialogs.open(:way_out)
   }
 
   if intent is :perform(:choose(_)) { @spelled = unshifted(keys) }
@@ -160,8 +149,8 @@ pub fn perform(asked: Gesture) {
   forget_keys()
   is_leaving_answer = hand_in() and asked is :move(_, _)
   if @mode.gesture_for(asked, node) is some(gesture) {
-    @error_left = if is_leaving_answer { session.earshot()?.error_step() } else { none }
-    @mode_changed_at = none
+    error_step = if is_leaving_answer { session.earshot()?.error_step() } else { none }
+    said_together.start_afresh(error_step: error_step)
     session.apply(:perform(gesture))
   }
 
@@ -172,13 +161,11 @@ pub fn perform(asked: Gesture) {
 }
 
 fn set_mode(next: Mode) {
-  if next.title() != @mode.title() { @mode_changed_at = session.earshot()?.latest_step() }
-  @mode = next
-}
+  if next.title() != @mode.title() and session.earshot() is some(earshot) {
+    said_together.add_mode_name(earshot.latest_step())
+  }
 
-// The lines from this step to the latest are given together, until the next announcement.
-pub fn first_given(latest: Int) -> Int {
-  if @error_left == latest - 1 { latest - 1 } else { latest }
+  @mode = next
 }
 
 pub fn set_draft(text: Str) { @mode = :typing(text) }
@@ -195,61 +182,7 @@ fn hand_in() -> Bool {
   true
 }
 
-fn leave_focus_mode() {
+pub fn leave_focus_mode() {
   _ = hand_in()
   set_mode(:browse)
-}
-
-pub fn open_dialog(which: OpenDialog) {
-  leave_focus_mode()
-  @dialog = which
-}
-
-pub fn close_dialog(focus: Str = "reader") {
-  @dialog = none
-  Window.focus(focus)
-}
-
-pub fn report_here() {
-  leave_focus_mode()
-  open_dialog(:report(session.earshot()?.latest_step() else return))
-}
-
-pub fn file_finding(step: Int, defect: Defect, note: Str) {
-  claim before session.apply(command) { command == :report(step, defect, note) }
-
-  session.apply(:report(step, defect, note))
-  close_dialog()
-}
-
-pub fn open_list() { open_dialog(:list(Row { sublist: :headings })) }
-
-pub fn look_at(row: Row) {
-  claim session.apply never called
-
-  @dialog = :list(row)
-  Window.focus("rows")
-}
-
-pub fn go_to(row: Row) {
-  claim before session.apply(command) {
-    command == :perform(:jump(row)) or command is :perform(:type_in(_))
-  }
-
-  close_dialog()
-  perform(:jump(row))
-}
-
-pub fn lift() {
-  claim before session.apply(command) { command is :perform(:lift | :type_in(_)) }
-
-  close_dialog()
-  perform(:lift)
-}
-
-pub fn finish() {
-  claim session.apply(:finish) called
-
-  @dialog = none
-  session.apply(:finish)
 }

@@ -3,11 +3,11 @@ import widgets/dialog { Dialog }
 import widgets/list_keys
 import ../rules/elements { Listing, Row, Sublist }
 import ../session
-import ./controls
+import ./dialogs
 
 pub view ElementsList(listing: Listing, chosen: Row) {
   // Looking through the list changes nothing.
-  claim never uses session.apply except [controls.go_to]
+  claim never uses session.apply except [dialogs.go_to]
 
   live lines = listing.lines(chosen.sublist)
 
@@ -21,22 +21,22 @@ pub view ElementsList(listing: Listing, chosen: Row) {
     if event.ctrl or event.alt or event.meta { return }
     if event.key == "Enter" {
       // The Enter that pressed the keypad's button may still be held.
-      if not event.repeat { controls.go_to(chosen) }
+      if not event.repeat { dialogs.go_to(chosen) }
     } else {
-      controls.look_at(row_after(event.key, chosen, @lines.size) else return)
+      dialogs.look_at(row_after(event.key, chosen, @lines.size) else return)
     }
 
     event.prevent_default()
   }
 
-  <Dialog aria-label="Elements list" on.close={controls.close_dialog()} on.keydown={press(event)}>
+  <Dialog aria-label="Elements list" on.close={dialogs.close()} on.keydown={press(event)}>
     <div class="elements">
       <header>
         <h2>"Elements list"</h2>
         <button
           type="button"
           class="small"
-          on.click={controls.close_dialog()}
+          on.click={dialogs.close()}
           on.keydown.enter={event.stop_propagation()}
         >
           "Close"
@@ -51,7 +51,7 @@ pub view ElementsList(listing: Listing, chosen: Row) {
             tabindex="-1"
             aria-selected={sublist == chosen.sublist}
             aria-controls="rows"
-            on.click={controls.look_at(Row { sublist })}
+            on.click={dialogs.look_at(Row { sublist })}
           >
             {sublist.title}
           </button>
@@ -70,7 +70,7 @@ pub view ElementsList(listing: Listing, chosen: Row) {
             id="row-{chosen.sublist.name}-{at}"
             role="option"
             aria-selected={at == chosen.at}
-            on.click={controls.go_to(Row { sublist: chosen.sublist, at })}
+            on.click={dialogs.go_to(Row { sublist: chosen.sublist, at })}
           >
             {line.text()}
           </div>

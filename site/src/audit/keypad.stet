@@ -2,6 +2,7 @@
 import widgets/shortcuts { KeyCaps, Keys }
 import ../rules/navigation { Direction, Stride }
 import ./controls
+import ./dialogs
 
 table noun_for(stride: Stride) -> Str {
   :line     => "line"
@@ -25,8 +26,8 @@ pub view Keypad() {
     <div class="actions">
       <Key label="Activate" keys="enter" on.click={controls.perform(:activate)}/>
       <Key label="Say it again" keys="s" on.click={controls.perform(:listen)}/>
-      <Key label="Elements list" keys="l" on.click={controls.open_list()}/>
-      <Key label="Report a barrier" keys="r" on.click={controls.report_here()}/>
+      <Key label="Elements list" keys="l" on.click={dialogs.open_list()}/>
+      <Key label="Report a barrier" keys="r" on.click={dialogs.report_here()}/>
     </div>
   </section>
 }

@@ -5,14 +5,16 @@ import icons { Icon }
 import ../rules/speech { Announcement, Role }
 import ./caption { Caption }
 import ./controls
+import ./dialogs
+import ./said_together
 
 // Older lines aren't drawn, so that a held key can't slow the page down.
 const lines_shown = 100
 
-// The caption has the lines from step `first_given` to step `latest`.
-pub view Reader(transcript: List<Announcement>, first_given: Int, latest: Int, role: Role) {
+// The caption has the lines from step `first_said` to step `latest`.
+pub view Reader(transcript: List<Announcement>, first_said: Int, latest: Int, role: Role) {
   task keep_in_view {
-    restart on latest, controls.mode, controls.dialog
+    restart on latest, controls.mode, dialogs.showing
 
     show_announcement()
   }
@@ -44,7 +46,7 @@ pub view Reader(transcript: List<Announcement>, first_given: Int, latest: Int, r
               tabindex="-1"
               title="Report this line"
               aria-label="Report line {step + 1}"
-              on.click={controls.open_dialog(:report(step))}
+              on.click={dialogs.open(:report(step))}
             >
               <Icon name={icons.flag}/>
             </button>
@@ -71,8 +73,8 @@ pub view Reader(transcript: List<Announcement>, first_given: Int, latest: Int, r
       </p>
       <div id="announcement" aria-live="polite">
         <div id="announcement-start"></div>
-        for step in first_given..=latest { <Caption heard={transcript[step]}/> }
-        if controls.mode_changed_at == latest {
+        for step in first_said..=latest { <Caption heard={transcript[step]}/> }
+        if said_together.has_mode_name(latest) {
           <p class="sr-only new-mode">{controls.mode.title()}</p>
         }
       </div>

@@ -2,16 +2,16 @@
 import widgets/dialog { AlertDialog }
 import ../rules/barriers { Defect }
 import ../wording
-import ./controls
+import ./dialogs
 
 pub view ReportDialog(step: Int, place: Str, heard: Str, already_filed: List<Defect>) {
   var defect: Defect? = none
   var note = ""
 
   // A plain Dialog would close at a stray click outside it, and lose the note.
-  <AlertDialog aria-label="Report a barrier" on.close={controls.close_dialog()}>
+  <AlertDialog aria-label="Report a barrier" on.close={dialogs.close()}>
     <h2>"Report a barrier"</h2>
-    <form on.submit={controls.file_finding(step, @defect else return, @note)}>
+    <form on.submit={dialogs.file_finding(step, @defect else return, @note)}>
       <p class="place">{place}</p>
       <p class="quote">{heard}</p>
       <fieldset>
@@ -45,7 +45,7 @@ pub view ReportDialog(step: Int, place: Str, heard: Str, already_filed: List<Def
       </label>
       <footer>
         <button class="primary">"File the finding"</button>
-        <button type="button" on.click={controls.close_dialog()}>"Cancel"</button>
+        <button type="button" on.click={dialogs.close()}>"Cancel"</button>
       </footer>
     </form>
   </AlertDialog>
