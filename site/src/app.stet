@@ -2,6 +2,7 @@ import browser
 import ./audit/audit { Audit }
 import ./audit/controls
 import ./audit/dialogs
+import ./audit/keyboard
 import ./audit/notebook
 import ./audit/voice { BrowserVoice, Voice }
 import ./audit/way_out
@@ -59,7 +60,7 @@ view Page() {
     class="page"
     class.light={@are_lights_on}
     class.dark={not @are_lights_on}
-    on.keydown={controls.press(event)}
+    on.keydown={keyboard.handle(event)}
     on.pointerdown={controls.forget_keys()}
   >
     match session.stage {

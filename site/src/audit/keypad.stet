@@ -3,6 +3,7 @@ import widgets/shortcuts { KeyCaps, Keys }
 import ../rules/navigation { Direction, Stride }
 import ./controls
 import ./dialogs
+import ./key_map { keys_for }
 
 table noun_for(stride: Stride) -> Str {
   :line     => "line"
@@ -35,7 +36,7 @@ pub view Keypad() {
 view MoveKey(stride: Stride, direction: Direction, word: Str) {
   <Key
     label={word}
-    keys={controls.keys_for(stride, direction)}
+    keys={keys_for(stride, direction)}
     aria-label="{word} {noun_for(stride)}"
     on.click={controls.perform(:move(stride, direction))}
   />

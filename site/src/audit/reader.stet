@@ -6,6 +6,7 @@ import ../rules/speech { Announcement, Role }
 import ./caption { Caption }
 import ./controls
 import ./dialogs
+import ./keyboard
 import ./said_together
 
 // Older lines aren't drawn, so that a held key can't slow the page down.
@@ -62,7 +63,7 @@ pub view Reader(transcript: List<Announcement>, first_said: Int, latest: Int, ro
       aria-label="Reader"
       tabindex="-1"
       autofocus
-      on.keydown={controls.press(event, is_in_reader: true)}
+      on.keydown={keyboard.handle(event, is_in_reader: true)}
       on.focus={if controls.mode is :typing(_) { Window.focus("draft") }}
     >
       <p id="mode">
