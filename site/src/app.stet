@@ -42,21 +42,22 @@ claim never uses session.apply except [
 ]
 
 view Page() {
-  // Each of these starts the screen afresh, so that nothing is left of an older exercise.
-  var catch_ups = 0
+  // This is the screen's key, so adding one starts it afresh, with nothing left of an older
+  // exercise.
+  var restarts = 0
   live are_lights_on = session.stage is :debrief(_)
 
   // Back and Forward can bring the page back just as it was left, without loading it.
-  task catch_up {
-    window.on_pageshow(_ => if session.catch_up() {
+  task show_latest_on_return {
+    window.on_pageshow(_ => if session.resume_if_changed() {
       controls.reset()
       dialogs.reset()
-      @catch_ups += 1
+      @restarts += 1
     })
   }
 
   <div
-    key={@catch_ups}
+    key={@restarts}
     class="page"
     class.light={@are_lights_on}
     class.dark={not @are_lights_on}

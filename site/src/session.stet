@@ -12,17 +12,13 @@ must only panic explicitly
 pub data Assignment { level: Level, number: FormNumber }
 Assignment is Json
 
-// Only the tester's commands are saved. A reload plays them again, so it's held to the same rules.
-data Journal { assignment: Assignment, commands: List<Command>, is_set_aside: Bool = false }
+// This is all that's saved. A reload plays the tester's commands again, so it's held to the same
+// rules. A journal is set aside while the tester has left its debrief for the briefing.
+pub data Journal { assignment: Assignment, commands: List<Command>, is_set_aside: Bool = false }
 Journal is Json { is_saved = true }
 
-// A run is set aside while the tester has left its debrief for the briefing.
-pub data Run {
-  assignment: Assignment,
-  commands: List<Command>,
-  exercise: Exercise,
-  is_set_aside: Bool,
-}
+// The exercise is what comes of playing the journal.
+pub data Run { journal: Journal, exercise: Exercise }
 
 pub type Stage = briefing(has_debrief: Bool) | audit(Assignment, Earshot) | debrief(Run)
 
@@ -41,7 +37,7 @@ fn stage_of(current: Run?) -> Stage {
 
   // One that's over is shown or offered, and is never under way again. Nothing else is offered.
   claim if current is some(played) and played.exercise.is_over {
-    if played.is_set_aside { result is :briefing(true) } else { result is :debrief(_) }
+    if played.journal.is_set_aside { result is :briefing(true) } else { result is :debrief(_) }
   } else {
     result is not :briefing(true)
   }
@@ -53,8 +49,8 @@ fn stage_of(current: Run?) -> Stage {
   match current {
     none => :briefing(has_debrief: false)
     some(played) if not played.exercise.is_over =>
-      :audit(played.assignment, earshot_of(played.exercise))
-    some(played) if played.is_set_aside => :briefing(has_debrief: true)
+      :audit(played.journal.assignment, earshot_of(played.exercise))
+    some(played) if played.journal.is_set_aside => :briefing(has_debrief: true)
     some(played) => :debrief(played)
   }
 }
@@ -76,7 +72,7 @@ pub fn apply(command: Command) {
 
   if edit @run is some(run) {
     run.exercise.apply(command)
-    run.commands.push(command)
+    run.journal.commands.push(command)
   }
 
   save()
@@ -84,26 +80,30 @@ pub fn apply(command: Command) {
 
 // These two change only the screen, so they can't reopen an exercise or touch a finding.
 pub fn go_to_briefing() {
-  claim if old @run is some(was) { identical(@run, some(Run { ..was, is_set_aside: true })) }
+  claim if old @run is some(was) {
+    identical(@run, some(Run { ..was, journal: Journal { ..was.journal, is_set_aside: true } }))
+  }
 
   set_aside(true)
 }
 
 pub fn go_back_to_debrief() {
-  claim if old @run is some(was) { identical(@run, some(Run { ..was, is_set_aside: false })) }
+  claim if old @run is some(was) {
+    identical(@run, some(Run { ..was, journal: Journal { ..was.journal, is_set_aside: false } }))
+  }
 
   set_aside(false)
 }
 
 fn set_aside(is_set_aside: Bool) {
-  if edit @run is some(run) { run.is_set_aside = is_set_aside }
+  if edit @run is some(run) { run.journal.is_set_aside = is_set_aside }
 
   // If this can't be saved, a reload opens on the other screen, which is better than losing the
   // report.
   _ = try_to_save()
 }
 
-fn play(journal: Journal) -> Run {
+fn play(take journal: Journal) -> Run {
   // A reload neither ends an exercise nor reopens one.
   claim result.exercise.is_over == journal.commands.has(:finish)
 
@@ -114,20 +114,15 @@ fn play(journal: Journal) -> Run {
   var exercise = Exercise(plant(journal.assignment.level, journal.assignment.number))
   for command in journal.commands { exercise.apply(command) }
 
-  Run {
-    assignment: journal.assignment,
-    commands: journal.commands,
-    exercise,
-    is_set_aside: journal.is_set_aside,
-  }
+  Run { journal, exercise }
 }
 
 fn resume() -> Run? { play(try json.try_decode<Journal>(try tab_storage.journal)) }
 
 // Takes up whatever has been saved while the page was away, and returns false if nothing has. The
 // page then keeps its own exercise, which may be one that couldn't be saved.
-pub fn catch_up() -> Bool {
-  if not tab_storage.catch_up() { return false }
+pub fn resume_if_changed() -> Bool {
+  if not tab_storage.read_again() { return false }
   @run = resume()
   true
 }
@@ -138,6 +133,5 @@ fn save() {
 }
 
 fn try_to_save() -> Bool {
-  Run { assignment, commands, is_set_aside, .. } = @run else return false
-  tab_storage.write(json.encode(Journal { assignment, commands, is_set_aside }))
+  @run is some(run) and tab_storage.write(json.encode(run.journal))
 }

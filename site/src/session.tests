@@ -1,12 +1,9 @@
 import test_tabs { BrowserTab, css, open_tab }
-import ./tester { begin, download, finish, heard, lift, open_saved, press, report, saved_journal }
+import ./tester {
+  begin, download, finish, heard, journal_of, lift, open_saved, press, report, saved_journal,
+}
 
 with test_tabs
-
-// Returns the text that's saved after these commands, for an exercise that's too long to key in.
-pub fn journal_of(level: Level, number: FormNumber, commands: List<Command>) -> Text {
-  json.encode(Journal { assignment: Assignment { level, number }, commands })
-}
 
 test "a reload keeps the place, the answers and the findings, and can't reopen a finished exercise" {
   set_time_limit(120s)

@@ -1,10 +1,16 @@
-// Keeps the tab's journal. A tab's history can hold several copies of this page, which share it.
+// Keeps the tab's journal. A tab's history can hold several copies of this page, which share it,
+// and an older copy must never show or save its own in place of the latest. Three things see to
+// that.
 //
-// Chromium may run those in different processes, and each process goes on reading the tab's storage
-// as it last saw it, for as long as it holds any of the tab's pages. So a copy that's left puts a
-// random mark beside the journal, and whichever changes the journal next lists that mark as spent,
-// in the device's storage, which every process sees alike. A journal with a spent mark is an old
-// one.
+// 1. Back or Forward may bring a copy back just as it was left, so it reads the journal again.
+// 2. Chromium may run the copies in different processes, and each process goes on reading the tab's
+//    storage as it last saw it, for as long as it holds any of the tab's pages. So each write is
+//    followed by a message, which makes the browser drop the copies that it has kept. They're then
+//    loaded again, and usually in a new process.
+// 3. Another page of this site can still keep an old process alive. So a copy that's left puts a
+//    random mark beside the journal, and whichever changes the journal next lists that mark as
+//    spent, in the device's storage, which every process sees alike. A journal with a spent mark is
+//    an old one, and is taken for none.
 import browser
 import uuid
 
@@ -22,9 +28,10 @@ pub var journal: Text? = read()
 // it.
 var mark: Text? = none
 
-// A message makes the browser drop any copy that it has kept for Back or Forward. That copy is then
-// loaded again, and usually in a new process.
 var other_copies = BroadcastChannel(journal_key)
+
+// `write` only counts, and leaves the message to the task below. If it called the browser itself,
+// the prover couldn't see that saving leaves the exercise as it is, as session.stet claims.
 var writes = 0
 
 task drop_other_copies {
@@ -34,8 +41,13 @@ task drop_other_copies {
   @other_copies.post_message("changed")
 }
 
-task listen {
+// A message drops this copy just by arriving, so there's nothing to handle. But a browser may
+// discard a channel that has no handler, and then none would arrive.
+task keep_channel_open {
   @other_copies.on_message(_ => {})
+}
+
+task carry_mark {
   window.on_pagehide(_ => leave_mark())
   window.on_pageshow(_ => take_mark())
   take_mark()
@@ -54,8 +66,8 @@ pub fn write(text: Text?) -> Bool {
   true
 }
 
-// Returns true if another copy of the page has changed the journal since this one saw it.
-pub fn catch_up() -> Bool {
+// Brings `journal` up to date, and returns true if another copy of the page had changed it.
+pub fn read_again() -> Bool {
   seen = replace(edit @journal, read())
   seen != @journal
 }
@@ -80,9 +92,12 @@ fn leave_mark() {
 }
 
 fn spend_mark() {
-  // A page that's out of date shows the briefing, so it's starting an exercise, which is the
-  // latest.
+  // A page that was out of date never took the spent mark from beside its journal. It has just
+  // started the latest exercise, so remove that mark, or the new journal would be taken for an old
+  // one.
   _ = Storage.set(:tab, mark_key, none)
+
+  // Any process that still sees this page's mark has the journal from before this write.
   var spent = [@mark.take() else return] + spent_marks()
   spent.truncate(spent_marks_kept)
   _ = Storage.set(:device, spent_key, spent.join("\n"))

@@ -2,7 +2,11 @@
 // - First audit 3 has a silent error on the date, no label on the amount, and a trap in the
 //   updates.
 // - First audit 6 has no label on the staff number, a trap in the payment, and a silent date.
+import json
 import test_tabs { BrowserTab, css, open_blank_tab, open_tab }
+import ./rules/barriers { FormNumber, Level }
+import ./rules/exercise { Command }
+import ./session { Assignment, Journal }
 
 // The last two are a laptop's at 200% and 400% zoom.
 pub const windows: List<(Int, Int)> = [
@@ -26,6 +30,11 @@ pub fn open_saved(journal: Str) -> BrowserTab {
   tab.store(:tab, journal_key, journal)
   tab.visit("/")
   tab
+}
+
+// Returns the text that's saved after these commands, for an exercise that's too long to key in.
+pub fn journal_of(level: Level, number: FormNumber, commands: List<Command>) -> Text {
+  json.encode(Journal { assignment: Assignment { level, number }, commands })
 }
 
 pub fn saved_journal(tab: BrowserTab) -> Text? { tab.stored(:tab, journal_key) }

@@ -20,14 +20,14 @@ pub view Debrief(run: Run) {
   }
 
   fn download_report() {
-    text = report_text(wording.assignment_title(run.assignment), run.exercise)
-    Files.download(File([text], "findings-{run.assignment.number}.txt"))
+    text = report_text(wording.assignment_title(run.journal.assignment), run.exercise)
+    Files.download(File([text], "findings-{run.journal.assignment.number}.txt"))
   }
 
   <main class="debrief">
     <header>
       <div>
-        <p class="eyebrow">"Lights on · {wording.assignment_title(run.assignment)}"</p>
+        <p class="eyebrow">"Lights on · {wording.assignment_title(run.journal.assignment)}"</p>
         <h1 tabindex="-1" autofocus>{summary.headline(@score)}</h1>
       </div>
       <div class="row">

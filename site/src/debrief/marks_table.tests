@@ -1,7 +1,6 @@
 import test_tabs { BrowserTab, css }
 import ../rules/exercise { Command }
-import ../session { journal_of }
-import ../tester { begin, download, finish, open_saved, press, report }
+import ../tester { begin, download, finish, journal_of, open_saved, press, report }
 
 with test_tabs
 
