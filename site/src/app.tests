@@ -1,8 +1,35 @@
 // Tests of the whole page. Each screen's own are beside its code.
 import test_tabs { css, open_tab }
-import ./tester { begin, fill, finish, press, report }
+import ./tester { begin, fill, finish, heard, lift, press, report, type_keys }
 
 with test_tabs
+
+test "the first exercise in README.md runs as it's shown there" {
+  set_time_limit(120s)
+  salary = "Pay with my salary, toggle button, pressed"
+  tab = begin("First audit", 6)
+  expect heard(tab) == "New expense claim, heading level 1"
+  press(tab, "f")
+  expect heard(tab) == "Full name, edit, blank, required"
+  press(tab, "enter")
+  type_keys(tab, "Robin Okafor")
+  press(tab, "enter")
+  expect heard(tab) == "Full name, edit, Robin Okafor, required"
+  press(tab, "f")
+  expect heard(tab) == "edit, blank, required"
+  report(tab, "Missing label")
+  for line in [salary, "Pay by bank transfer, toggle button, not pressed", salary] {
+    press(tab, "f")
+    expect heard(tab) == line
+  }
+
+  report(tab, "Focus trap")
+  lift(tab)
+  expect heard(tab) == "The expense, heading level 2"
+  finish(tab)
+  expect tab.is_visible("You found 2 of 3 barriers")
+  expect tab.texts(css("article:not(.found) h3")) == ["Silent error: Date of expense"]
+}
 
 test "every screen fits a narrow window, with the way out in view" {
   set_time_limit(120s)
